@@ -1,0 +1,54 @@
+// The shape of the map: how its cells are numbered and named, and which of them touch.
+
+// Cells are numbered in reading order, from 0 at the top left.
+pub type Cell = Size
+
+pub type Side = left | right | top | bottom
+
+pub data Grid { rows: Size, columns: Size } where rows >= 1, columns >= 1
+
+pub fn Grid.cell_count(self) -> Size { @rows * @columns }
+pub fn Grid.cell_at(self, row: Size, column: Size) -> Cell { row * @columns + column }
+pub fn Grid.row_of(self, cell: Cell) -> Size { cell / @columns }
+pub fn Grid.column_of(self, cell: Cell) -> Size { cell % @columns }
+
+pub fn Grid.is_on(self, side: Side, cell: Cell) -> Bool {
+  match side {
+    :left => @column_of(cell) == 0
+    :right => @column_of(cell) == @columns - 1
+    :top => @row_of(cell) == 0
+    :bottom => @row_of(cell) == @rows - 1
+  }
+}
+
+// Looking right and down from every cell finds each pair of neighbors once.
+pub fn Grid.right_of(self, cell: Cell) -> Cell? {
+  if @is_on(:right, cell) { none } else { cell + 1 }
+}
+
+pub fn Grid.below(self, cell: Cell) -> Cell? {
+  if @is_on(:bottom, cell) { none } else { cell + @columns }
+}
+
+// The name that people see, such as r3c12 for row 3, column 12. Both count from 1.
+pub fn Grid.name_of(self, cell: Cell) -> Text { "r{@row_of(cell) + 1}c{@column_of(cell) + 1}" }
+
+pub fn Grid.cell_named(self, name: Str) -> Cell? {
+  (row_digits, column_digits) = (try name.strip_prefix("r")).cut('c')
+  row = try Size.of(try row_digits.to_u64())
+  column = try Size.of(try (try column_digits).to_u64())
+  if 1 <= row <= @rows and 1 <= column <= @columns { @cell_at(row - 1, column - 1) } else { none }
+}
+
+test "a cell is found by its name" {
+  grid = Grid { rows: 3, columns: 12 }
+  expect grid.name_of(35) == "r3c12"
+  for cell in 0..36 { expect grid.cell_named(grid.name_of(cell)) == cell }
+  expect grid.cell_named(each("", "r1", "r0c1", "r1c0", "r4c1", "r1c13", "r-1c1", "c1r1")) is none
+}
+
+test "neighbors don't wrap around the map" {
+  grid = Grid { rows: 2, columns: 3 }
+  expect grid.right_of(1) == 2 and grid.right_of(2) is none
+  expect grid.below(2) == 5 and grid.below(3) is none
+}
