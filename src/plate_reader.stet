@@ -1,0 +1,146 @@
+// Reads the statements that describe the part itself, and its map.
+import ./grid { Grid, Side }
+import ./plate { Celsius, Edge, Material, Plate, Positive, Zone, ZoneId }
+import ./sheet { MapRow, Mistake, Sheet, Statement }
+
+pub fn read_plate(sheet: Sheet) -> Plate {
+  (cell_width, cell_height) = read_cell_size(sheet.one(:cell))
+  thickness = sheet.one(:thickness)
+  start = sheet.one(:start)
+  legend = read_legend(sheet)
+  (grid, cells) = read_map(sheet.map, legend)
+  Plate {
+    grid,
+    cell_width,
+    cell_height,
+    thickness: positive(thickness, thickness.only_word()),
+    zones: legend.zones,
+    cells,
+    edges: read_edges(sheet),
+    start: celsius(start, start.only_word()),
+  }
+}
+
+fn positive(statement: Statement, word: Str) -> Positive {
+  Positive.of(statement.number(word))
+    else fail statement.mistake("{word} has to be positive, from 1e-12 to 1e12")
+}
+
+pub fn celsius(statement: Statement, word: Str) -> Celsius {
+  Celsius.of(statement.number(word))
+    else fail statement.mistake("{word} isn't a temperature from -273.15 to 1e12")
+}
+
+fn read_cell_size(statement: Statement) -> (Positive, Positive) {
+  match statement.words {
+    [size] => (positive(statement, size), positive(statement, size))
+    [width, height] => (positive(statement, width), positive(statement, height))
+    else => fail statement.wrong_form()
+  }
+}
+
+// What each letter of the map stands for. A cutout's letter has no zone.
+type Legend { zones: List<Zone> = [], letters: Map<Char, ZoneId?> = Map() }
+
+fn Legend.add_letter(edit self, statement: Statement, letter: Char, zone: ZoneId?) {
+  if @letters.has(letter) { fail statement.mistake("'{letter}' stands for two things") }
+  @letters[letter] = zone
+}
+
+fn Legend.add_zone(edit self, statement: Statement, take zone: Zone) {
+  @add_letter(statement, zone.letter, @zones.size)
+  if @zones.any(other => other.name == zone.name) {
+    fail statement.mistake("two letters are named '{zone.name}'")
+  }
+
+  @zones.push(zone)
+}
+
+fn read_legend(sheet: Sheet) -> Legend {
+  var legend = Legend {}
+  for statement in sheet.all(:material) { legend.add_zone(statement, read_material(statement)) }
+  for statement in sheet.all(:heater) {
+    heater = read_heater(statement, legend.zones)
+    legend.add_zone(statement, heater)
+  }
+
+  for statement in sheet.all(:cutout) {
+    legend.add_letter(statement, statement.letter(statement.only_word()), none)
+  }
+
+  legend
+}
+
+fn read_material(statement: Statement) -> Zone {
+  [letter, name, "conductivity", conductivity, "density", density, "specific-heat", specific_heat] =
+    statement.words else fail statement.wrong_form()
+  material = Material {
+    conductivity: positive(statement, conductivity),
+    density: positive(statement, density),
+    specific_heat: positive(statement, specific_heat),
+  }
+
+  Zone { letter: statement.letter(letter), name, material, is_heater: false }
+}
+
+fn read_heater(statement: Statement, zones: [Zone]) -> Zone {
+  [letter, name, "of", made_of] = statement.words else fail statement.wrong_form()
+  base_letter = statement.letter(made_of)
+  base = zones.first_where(zone => zone.letter == base_letter and not zone.is_heater)
+    else fail statement.mistake("'{made_of}' isn't a material's letter")
+  Zone { letter: statement.letter(letter), name, material: base.material, is_heater: true }
+}
+
+fn read_map(rows: [MapRow], legend: Legend) -> (Grid, List<ZoneId?>) {
+  first = rows.first() else fail Mistake {
+    line: none,
+    message: "the design has to end with 'map' and rows of letters",
+  }
+
+  columns = first.letters.char_count()
+  var cells = List<ZoneId?>()
+  for row in rows {
+    letters = row.letters.char_list()
+    if letters.size != columns {
+      message = "the map's first row has {columns.with_noun("cell", "cells")}, but this one has {letters.size}"
+      fail Mistake { line: row.line, message }
+    }
+
+    for column, letter in letters {
+      zone = legend.letters.get(letter) else {
+        message = "'{letter}' in column {column + 1} isn't a material, a heater or a cutout"
+        fail Mistake { line: row.line, message }
+      }
+
+      cells.push(zone)
+    }
+  }
+
+  if cells.all(zone => zone is none) {
+    fail Mistake { line: first.line, message: "the map has nothing but cutouts" }
+  }
+
+  (Grid { rows: rows.size, columns }, cells)
+}
+
+fn read_edges(sheet: Sheet) -> [Edge; 4] {
+  var edges = [Edge.insulated; 4], given = Set<Side>()
+  for statement in sheet.all(:edge) {
+    edge: Edge = match statement.words {
+      [_, "insulated"] => :insulated
+      [_, "held", temperature] => :held(celsius(statement, temperature))
+      [_, "air", temperature, "film", film] =>
+        :air(celsius(statement, temperature), positive(statement, film))
+      else => fail statement.wrong_form()
+    }
+
+    name = statement.words[0]
+    side =
+      Side.from_name(name) else fail statement.mistake("'{name}' isn't left, right, top or bottom")
+    if given.has(side) { fail statement.mistake("the {name} edge is given twice") }
+    given.add(side)
+    edges[Int(side)] = edge
+  }
+
+  edges
+}

@@ -1,0 +1,66 @@
+const sample = """
+  cell 0.01 0.02
+  thickness 2e-3
+  start -5
+  heater H chip of A
+  material A alloy conductivity 200 density 2500 specific-heat 900
+  cutout .
+  edge left held 10
+  edge top air 25 film 30
+  map
+  AH.
+  AAA
+  """
+
+test "a plate is read, whatever the order of its statements" {
+  material = Material { conductivity: 200.0, density: 2500.0, specific_heat: 900.0 }
+  expect read_plate(Sheet.read(sample)) == Plate {
+    grid: Grid { rows: 2, columns: 3 },
+    cell_width: 0.01,
+    cell_height: 0.02,
+    thickness: 0.002,
+    zones: [
+      Zone { letter: 'A', name: "alloy", material, is_heater: false },
+      Zone { letter: 'H', name: "chip", material, is_heater: true },
+    ],
+    cells: [0, 1, none, 0, 0, 0],
+    edges: [:held(10.0), :insulated, :air(25.0, 30.0), :insulated],
+    start: -5.0,
+  }
+}
+
+// What's wrong with the sample once a part of it is replaced.
+fn mistake_after(part: Str, replacement: Str) -> Text {
+  _ = read_plate(Sheet.read(sample.replace(part, replacement))) catch e { return e.describe() }
+  "none"
+}
+
+test "a number that makes no physical sense is refused" {
+  expect mistake_after("2e-3", "0") == "line 2: 0 has to be positive, from 1e-12 to 1e12"
+  expect mistake_after("200", "1e13") == "line 5: 1e13 has to be positive, from 1e-12 to 1e12"
+  expect mistake_after("2e-3", "2mm") == "line 2: '2mm' isn't a number"
+  expect mistake_after("-5", "nan") == "line 3: 'nan' isn't a number"
+  expect mistake_after("-5", "-274") == "line 3: -274 isn't a temperature from -273.15 to 1e12"
+}
+
+test "each letter stands for one thing" {
+  expect mistake_after("cutout .", "cutout A") == "line 6: 'A' stands for two things"
+  expect mistake_after("cutout .", "cutout ..") == "line 6: '..' isn't a single ASCII character"
+  expect mistake_after("of A", "of .") == "line 4: '.' isn't a material's letter"
+  expect mistake_after("chip", "alloy") == "line 4: two letters are named 'alloy'"
+}
+
+test "the map is a rectangle of known letters" {
+  expect mistake_after("AAA", "AA")
+    == "line 11: the map's first row has 3 cells, but this one has 2"
+  expect mistake_after("AAA", "AéA")
+    == "line 11: 'é' in column 2 isn't a material, a heater or a cutout"
+  expect mistake_after("AH.\nAAA", "..") == "line 10: the map has nothing but cutouts"
+  expect mistake_after("AH.\nAAA", "") == "the design has to end with 'map' and rows of letters"
+}
+
+test "each side has one edge" {
+  expect mistake_after("top", "left") == "line 8: the left edge is given twice"
+  expect mistake_after("top", "north") == "line 8: 'north' isn't left, right, top or bottom"
+  expect mistake_after(" film 30", "").starts_with("line 8: expected 'edge SIDE")
+}
