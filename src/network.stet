@@ -15,7 +15,8 @@ pub data Link { first: Cell, second: Cell, conductance: F64 }
 // The face between a solid cell and an edge that's held or cooled.
 pub data Contact { cell: Cell, side: Side, conductance: F64, outside_rise: F64 }
 
-pub data Network { nodes: List<Node>, links: List<Link>, contacts: List<Contact> }
+// Lists of temperatures and watts have `cell_count` items, one for each cell of the map.
+pub data Network { cell_count: Size, nodes: List<Node>, links: List<Link>, contacts: List<Contact> }
 
 // Cutouts never carry heat: nothing in the network stores it in one, or leads it to or from one.
 pub spec fn Network.avoids_cutouts(self, plate: Plate) -> Bool {
@@ -32,7 +33,12 @@ pub fn Network.of(plate: Plate) -> Network {
     }
   }
 
-  Network { nodes: nodes_of(plate), links: links_of(plate), contacts: contacts_of(plate) }
+  Network {
+    cell_count: plate.cells.size,
+    nodes: nodes_of(plate),
+    links: links_of(plate),
+    contacts: contacts_of(plate),
+  }
 }
 
 fn nodes_of(plate: Plate) -> List<Node> {

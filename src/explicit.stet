@@ -1,0 +1,86 @@
+// The explicit method (forward Euler): heat flows as the temperatures at the start of a step say.
+import ./grid { Cell }
+import ./nanos { Interval, Nanos }
+import ./network { Link, Network }
+
+// The longest explicit step that a cell can take. In a longer one it would give away more heat than
+// it has over its neighbors, and end up colder than all of them.
+pub data StepBound { cell: Cell, longest: Nanos }
+
+// Without this, rounding could refuse a step that's exactly as long as a cell allows.
+const rounding_allowance = 1.0 + 1e-14
+
+fn step_bounds(network: Network) -> List<StepBound> {
+  claim result.size == network.nodes.size
+  claim every at, node in network.nodes { result[at].cell == node.cell }
+
+  var conductances = List.filled(network.cell_count, 0.0)
+  for link in network.links {
+    conductances[link.first] += link.conductance
+    conductances[link.second] += link.conductance
+  }
+
+  for contact in network.contacts { conductances[contact.cell] += contact.conductance }
+
+  network.nodes.map(node => {
+    // This is infinite for a cell that touches nothing, which can take the longest step there is.
+    seconds = node.capacity / conductances[node.cell]
+    longest = (seconds * 1e9 * rounding_allowance).to_int_clamped(0, nanos.longest)
+    StepBound { cell: node.cell, longest }
+  })
+}
+
+// If the step is too long for any cell, returns the cell that needs the shortest one.
+pub fn refusal(network: Network, step: Interval) -> StepBound? {
+  claim (result is none) == every bound in step_bounds(network) { step <= bound.longest }
+  claim if result is some(named) {
+    step_bounds(network).has(named)
+      and named.longest < step
+      and every bound in step_bounds(network) { named.longest <= bound.longest }
+  }
+
+  tightest = try step_bounds(network).min_by(bound => bound.longest)
+  if step > tightest.longest { tightest } else { none }
+}
+
+// `heating` is the watts that heaters put into each cell.
+pub fn advance(network: Network, edit rises: [F64], heating: [F64], seconds: F64) {
+  var inflows = copy heating
+  for link in network.links {
+    transfer(edit inflows, link, link.conductance * (rises[link.first] - rises[link.second]))
+  }
+
+  for contact in network.contacts { inflows[contact.cell] += contact.inflow(rises) }
+  for node in network.nodes {
+    rises[node.cell] += inflows[node.cell] * seconds / node.capacity
+  }
+}
+
+fn transfer(edit inflows: [F64], link: Link, watts: F64) {
+  spec before = old inflows
+  spec first = link.first
+  spec second = link.second
+
+  // What one cell loses, its neighbor gains, and no other cell is touched.
+  claim if first != second {
+    identical(inflows[first], before[first] - watts)
+      and identical(inflows[second], before[second] + watts)
+  }
+
+  claim every cell in 0..inflows.size {
+    cell == first or cell == second or identical(inflows[cell], before[cell])
+  }
+
+  // So no heat is made or lost, beyond rounding.
+  spec scale = before[first].abs() + before[second].abs() + watts.abs()
+  claim if first != second
+      and before[first].abs() <= 1e50
+      and before[second].abs() <= 1e50
+      and watts.abs() <= 1e50 {
+    ((inflows[first] + inflows[second]) - (before[first] + before[second])).abs()
+      <= 1e-15 * scale + 1e-30
+  }
+
+  inflows[link.first] -= watts
+  inflows[link.second] += watts
+}
