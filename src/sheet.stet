@@ -8,6 +8,9 @@ pub table Keyword | form: Str {
   heater          | "heater LETTER NAME of MATERIAL-LETTER"
   cutout          | "cutout LETTER"
   edge            | "edge SIDE (insulated | held TEMPERATURE | air TEMPERATURE film H)"
+  power           | "power HEATER-LETTER WATTS at SECONDS"
+  step            | "step SECONDS"
+  until           | "until SECONDS"
 }
 
 // Something that the designer has to mend. It has no line if it's about the whole file.

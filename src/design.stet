@@ -1,0 +1,55 @@
+// A whole design file: the plate, how to run it, and what to report.
+import ./nanos { Interval, Nanos }
+import ./plate { Plate }
+import ./plate_reader { read_plate }
+import ./sheet { Sheet, Statement }
+import ./timetable { Switch, Timetable, Watts }
+
+pub data Design { plate: Plate, timetable: Timetable, step: Interval, until: Interval }
+
+pub fn Design.read(text: Str) -> Design {
+  sheet = Sheet.read(text)
+  plate = read_plate(sheet)
+  Design {
+    plate,
+    timetable: read_timetable(sheet, plate),
+    step: read_interval(sheet.one(:step)),
+    until: read_interval(sheet.one(:until)),
+  }
+}
+
+fn read_time(statement: Statement, word: Str) -> Nanos {
+  nanos.parse(word)
+    else fail statement.mistake("'{word}' isn't from 0 to 1e9 seconds, in whole nanoseconds")
+}
+
+fn read_interval(statement: Statement) -> Interval {
+  Interval.of(read_time(statement, statement.only_word()))
+    else fail statement.mistake("'{statement.keyword.name}' has to be more than 0")
+}
+
+fn read_timetable(sheet: Sheet, plate: Plate) -> Timetable {
+  var switches = List<Switch>(), taken = Set<(Int, Int)>()
+  for statement in sheet.all(:power) {
+    switch = read_switch(statement, plate)
+    if taken.has((switch.heater, switch.time)) {
+      fail statement.mistake("this heater already has a power at {nanos.text(switch.time)} s")
+    }
+
+    taken.add((switch.heater, switch.time))
+    switches.push(switch)
+  }
+
+  Timetable.of(switches)
+}
+
+fn read_switch(statement: Statement, plate: Plate) -> Switch {
+  [name, power, "at", time] = statement.words else fail statement.wrong_form()
+  letter = statement.letter(name)
+  heater = plate.zones.find_where(zone => zone.letter == letter and zone.is_heater)
+    else fail statement.mistake("'{letter}' isn't a heater's letter")
+  if not plate.cells.has(heater) { fail statement.mistake("'{letter}' isn't on the map") }
+  watts = Watts.of(statement.number(power))
+    else fail statement.mistake("{power} isn't a power from 0 to 1e12")
+  Switch { time: read_time(statement, time), heater, watts }
+}

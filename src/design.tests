@@ -1,0 +1,27 @@
+import ./samples { unit_text }
+
+// The statements start on line 8.
+fn mistake_in(statements: Str) -> Text {
+  text = unit_text("{statements}; step 0.1; until 10", "AH.")
+  _ = Design.read(text) catch mistake { return mistake.describe() }
+  "none"
+}
+
+test "a timetable is put in order" {
+  design = Design.read(unit_text("power H 0 at 2; power H 5 at 0.5; step 0.1; until 3", "H"))
+  expect design.timetable.switches == [
+    Switch { time: 500_000_000, heater: 2, watts: 5.0 },
+    Switch { time: 2_000_000_000, heater: 2, watts: 0.0 },
+  ]
+  expect (design.step, design.until) == (100_000_000, 3_000_000_000)
+}
+
+test "a timetable that can't be followed is refused" {
+  expect mistake_in("power A 1 at 0") == "line 8: 'A' isn't a heater's letter"
+  expect mistake_in("power J 1 at 0; heater J spare of A") == "line 8: 'J' isn't on the map"
+  expect mistake_in("power H -1 at 0") == "line 8: -1 isn't a power from 0 to 1e12"
+  expect mistake_in("power H 1 at -1")
+    == "line 8: '-1' isn't from 0 to 1e9 seconds, in whole nanoseconds"
+  expect mistake_in("power H 1 at 2; power H 3 at 2.0")
+    == "line 9: this heater already has a power at 2 s"
+}

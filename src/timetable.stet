@@ -1,0 +1,47 @@
+// When the heaters switch, and so where steps have to end.
+import ./nanos { Interval, Nanos }
+import ./plate { ZoneId }
+
+pub type Watts = F64 where 0.0 <= it <= 1e12
+
+// From `time` on, the heater's cells share these watts.
+pub data Switch { time: Nanos, heater: ZoneId, watts: Watts }
+
+pub type Timetable { pub readonly switches: List<Switch> }
+  claim every later in 0..@switches.size {
+    every earlier in 0..later { @switches[earlier].time <= @switches[later].time }
+  }
+
+pub fn Timetable.of(switches: [Switch]) -> Timetable {
+  Timetable { switches: switches.sorted_by(switch => switch.time) }
+}
+
+pub fn Timetable.switches_at(self, time: Nanos) -> [Switch] {
+  rest = @switches[@switches.partition_point(switch => switch.time < time)..]
+  rest[..rest.partition_point(switch => switch.time == time)]
+}
+
+// A step is cut short by a switch, so every heater's power is steady throughout it.
+pub fn Timetable.step_end(self, now: Nanos, step: Interval, until: Nanos) -> Nanos {
+  require now < until
+
+  claim now < result <= min(now + step, until)
+  claim every switch in @switches { not (now < switch.time < result) }
+  claim result == min(now + step, until) or any switch in @switches { switch.time == result }
+
+  end = min(now + step, until)
+  next = @switches.get(@switches.partition_point(switch => switch.time <= now)) else return end
+  min(end, next.time)
+}
+
+test "steps stop at each switch and at the end, whatever order the switches came in" {
+  timetable = Timetable.of([25, 0, 99, 12, 25].map(time => Switch { time, heater: 0, watts: 1.0 }))
+  var now = 0, ends = List<Int>()
+  while now < 40 {
+    now = timetable.step_end(now, 10, 40)
+    ends.push(now)
+  }
+
+  expect ends == [10, 12, 22, 25, 35, 40]
+  expect [0, 10, 25].map(time => timetable.switches_at(time).size) == [1, 0, 2]
+}
