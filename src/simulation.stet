@@ -1,0 +1,71 @@
+// Advances a design through time, one step at a call.
+import ./design { Design }
+import ./explicit { StepBound }
+import ./frame { Frame }
+import ./ledger { Ledger }
+import ./nanos
+import ./network { Network }
+
+pub data StepTooLong { bound: StepBound }
+
+pub type Simulation {
+  design: read Design,
+  network: Network,
+  pub readonly now: Frame,
+  powers: List<F64>,   // watts, by zone
+  heating: List<F64>,  // watts, by cell
+  from_heaters: List<F64>,
+  from_edges: [F64; 4] = [0.0; 4],
+  to_edges: [F64; 4] = [0.0; 4],
+}
+
+pub fn Simulation.new(design: Design) -> Simulation {
+  network = Network.of(design.plate)
+  if explicit.refusal(network, design.step) is some(bound) { fail StepTooLong { bound } }
+
+  Simulation {
+    design,
+    now: Frame.first(design.plate),
+    powers: List.filled(design.plate.zones.size, 0.0),
+    heating: List.filled(network.cell_count, 0.0),
+    from_heaters: List.filled(design.plate.zones.size, 0.0),
+    network,
+  }
+}
+
+pub fn Simulation.is_finished(self) -> Bool { @now.time >= @design.until }
+
+pub fn Simulation.step(edit self) {
+  require not @is_finished()
+
+  @switch_heaters()
+  end = @design.timetable.step_end(@now.time, @design.step, @design.until)
+  seconds = nanos.seconds(end - @now.time)
+  @count_energy(seconds)
+  explicit.advance(@network, edit @now.rises, @heating, seconds)
+  @now.time = end
+}
+
+fn Simulation.switch_heaters(edit self) {
+  for switch in @design.timetable.switches_at(@now.time) {
+    @powers[switch.heater] = switch.watts
+    nodes = @network.nodes.filter(node => node.zone == switch.heater)
+    for node in nodes { @heating[node.cell] = switch.watts / F64(nodes.size) }
+  }
+}
+
+// Counts what the heaters give, and what crosses the edges at the present temperatures.
+fn Simulation.count_energy(edit self, seconds: F64) {
+  for zone, watts in @powers { @from_heaters[zone] += watts * seconds }
+  for contact in @network.contacts {
+    joules = contact.inflow(@now.rises) * seconds
+    side = Int(contact.side)
+    if joules > 0.0 { @from_edges[side] += joules } else { @to_edges[side] -= joules }
+  }
+}
+
+pub fn Simulation.ledger(self) -> Ledger {
+  var in_zones = List.filled(@design.plate.zones.size, 0.0)
+  for node in @network.nodes { in_zones[node.zone] += node.capacity * @now.rises[node.cell] }
+  Ledger { from_heaters: @from_heaters, from_edges: @from_edges, in_zones, to_edges: @to_edges }
+}
