@@ -46,6 +46,10 @@ pub fn Sheet.read(text: Str) -> Sheet {
 
 fn read_statement(line: Int, content: Str) -> Statement {
   var words: List<Text> = content.words().map(word => "{word}")
+  if words.any(word => word.char_list().any(char => char.is_unsafe_to_print())) {
+    fail Mistake { line, message: "there's a control character in this line" }
+  }
+
   first = words.remove(0)
   if first == "map" {
     fail Mistake { line, message: "'map' goes on a line of its own" }

@@ -14,3 +14,4 @@ expect mistake_in("start 1\n\nstart 2") == "line 3: 'start' is already on line 1
 expect mistake_in("start 20 C") == "line 1: expected 'start TEMPERATURE'"
 expect mistake_in("map AAA") == "line 1: 'map' goes on a line of its own"
 expect mistake_in("strat 20").starts_with("line 1: 'strat' isn't one of cell, thickness, start, ")
+expect mistake_in("start \u{1b}[2J") == "line 1: there's a control character in this line"

@@ -1,0 +1,64 @@
+// Words a study's results.
+import printf
+import unicode
+import ./design { Design }
+import ./explicit { StepBound }
+import ./grid { Side }
+import ./ledger { Ledger }
+import ./nanos
+import ./plate { Plate }
+import ./study { Study }
+
+pub fn of(design: Design, study: Study) -> Text {
+  var sections: List<Text> = [heading(design, study.steps)]
+  sections.push(ledger_section(design.plate, study.ledger))
+  sections.join("\n")
+}
+
+pub fn refusal(design: Design, bound: StepBound) -> Text {
+  allowed = if bound.longest == 0 {
+    "less than a nanosecond"
+  } else {
+    "{nanos.text(nanos.shortened(bound.longest, 4))} s"
+  }
+
+  step = nanos.text(design.step)
+  cell = design.plate.describe(bound.cell)
+  "an explicit step of {step} s is too long for cell {cell}, which allows {allowed}"
+}
+
+fn heading(design: Design, steps: Int) -> Text {
+  rows = design.plate.grid.rows.with_noun("row", "rows")
+  columns = design.plate.grid.columns.with_noun("column", "columns")
+  count = steps.with_noun("step", "steps")
+  "A plate of {rows} and {columns}, run for {nanos.text(design.until)} s in {count}\n"
+}
+
+fn ledger_section(plate: Plate, ledger: Ledger) -> Text {
+  var rows: List<List<Text>> = [ledger_row("added", ledger.added())]
+  for id, zone in plate.zones {
+    if zone.is_heater {
+      rows.push(ledger_row("  by {zone.name}", ledger.from_heaters[id]))
+    }
+  }
+
+  rows.append(edge_rows(ledger.from_edges))
+  rows.push(ledger_row("stored", ledger.stored()))
+  for id, zone in plate.zones {
+    rows.push(ledger_row("  in {zone.name}", ledger.in_zones[id]))
+  }
+
+  rows.push(ledger_row("lost", ledger.lost()))
+  rows.append(edge_rows(ledger.to_edges))
+  rows.push(["  added - stored - lost", printf.format_double(ledger.imbalance(), 'g', 2)])
+  "Energy (J)\n" + unicode.format_table(rows, [:left, :right])
+}
+
+fn edge_rows(joules: [F64; 4]) -> List<List<Text>> {
+  used = Side.all.filter(side => joules[Int(side)] != 0.0)
+  used.map(side => ledger_row("  at the {side.name} edge", joules[Int(side)]))
+}
+
+fn ledger_row(label: Str, joules: F64) -> List<Text> {
+  ["  {label}", printf.format_double(joules, 'g', 7)]
+}
