@@ -5,7 +5,15 @@ import ./plate_reader { read_plate }
 import ./sheet { Sheet, Statement }
 import ./timetable { Switch, Timetable, Watts }
 
-pub data Design { plate: Plate, timetable: Timetable, step: Interval, until: Interval }
+pub type Method = explicit | implicit
+
+pub data Design {
+  plate: Plate,
+  timetable: Timetable,
+  method: Method,
+  step: Interval,
+  until: Interval,
+}
 
 pub fn Design.read(text: Str) -> Design {
   sheet = Sheet.read(text)
@@ -13,9 +21,14 @@ pub fn Design.read(text: Str) -> Design {
   Design {
     plate,
     timetable: read_timetable(sheet, plate),
+    method: read_method(sheet.one(:method)),
     step: read_interval(sheet.one(:step)),
     until: read_interval(sheet.one(:until)),
   }
+}
+
+fn read_method(statement: Statement) -> Method {
+  Method.from_name(statement.only_word()) else fail statement.wrong_form()
 }
 
 fn read_time(statement: Statement, word: Str) -> Nanos {

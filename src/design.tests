@@ -2,13 +2,15 @@ import ./samples { unit_text }
 
 // The statements start on line 8.
 fn mistake_in(statements: Str) -> Text {
-  text = unit_text("{statements}; step 0.1; until 10", "AH.")
+  text = unit_text("{statements}; method explicit; step 0.1; until 10", "AH.")
   _ = Design.read(text) catch mistake { return mistake.describe() }
   "none"
 }
 
 test "a timetable is put in order" {
-  design = Design.read(unit_text("power H 0 at 2; power H 5 at 0.5; step 0.1; until 3", "H"))
+  design = Design.read(
+    unit_text("power H 0 at 2; power H 5 at 0.5; method explicit; step 0.1; until 3", "H")
+  )
   expect design.timetable.switches == [
     Switch { time: 500_000_000, heater: 2, watts: 5.0 },
     Switch { time: 2_000_000_000, heater: 2, watts: 0.0 },

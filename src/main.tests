@@ -11,10 +11,12 @@ fn refused(message: Str) -> CommandResult {
 // The chip rises by 4 and then to 7. In the second step, the alloy rises by 1, and in the third it
 // loses 0.5 J at its edge.
 test "a whole report, worked out by hand" with scenarios {
-  input =
-    unit_text("edge right held 20; power H 16 at 0; power H 0 at 0.5; step 0.25; until 0.75", ".HA")
+  input = unit_text(
+    "edge right held 20; power H 16 at 0; power H 0 at 0.5; method explicit; step 0.25; until 0.75",
+    ".HA",
+  )
   expected = """
-    A plate of 1 row and 3 columns, run for 0.75 s in 3 steps
+    A plate of 1 row and 3 columns, run for 0.75 s in 3 explicit steps
 
     Energy (J)
       added                    8
@@ -34,19 +36,30 @@ test "a whole report, worked out by hand" with scenarios {
 }
 
 test "a step that's too long is refused, with the cell's name" with scenarios {
-  input = unit_text("step 0.4; until 1", "... AHA .A.")
+  input = unit_text("method explicit; step 0.4; until 1", "... AHA .A.")
   with_tool(() => {
     expect run_command("-", input: input) == refused(
-      "an explicit step of 0.4 s is too long for cell r2c2 (chip), which allows 0.3333 s"
+      "an explicit step of 0.4 s is too long for cell r2c2 (chip), which allows 0.3333 s. "
+        + "Shorten the step, or use the implicit method."
     )
   })
 }
 
 test "a design that's wrong or can't be read is reported" with scenarios {
   with_tool(() => {
-    expect run_command("-", input: unit_text("step 0; until 1", "A"))
+    expect run_command("-", input: unit_text("step 0; until 1; method explicit", "A"))
       == refused("line 8: 'step' has to be more than 0")
     expect run_command("x")
       == CommandResult { exit_code: 2, stderr: "heatplate: \"x\": no such file or folder\n" }
+  })
+}
+
+test "options take the place of the design's method and step" with scenarios {
+  input = unit_text("method explicit; step 0.4; until 1", "... AHA .A.")
+  with_tool(() => {
+    expect run_command("- --method implicit", input: input).stdout.contains("in 3 implicit steps")
+    expect run_command("- --step 0.3333", input: input).stdout.contains("in 4 explicit steps")
+    expect run_command("- --step 0.3334", input: input).exit_code == 1
+    expect run_command("- --step 0", input: input).exit_code == 2
   })
 }

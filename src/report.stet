@@ -24,13 +24,14 @@ pub fn refusal(design: Design, bound: StepBound) -> Text {
 
   step = nanos.text(design.step)
   cell = design.plate.describe(bound.cell)
-  "an explicit step of {step} s is too long for cell {cell}, which allows {allowed}"
+  "an explicit step of {step} s is too long for cell {cell}, which allows {allowed}. "
+    + "Shorten the step, or use the implicit method."
 }
 
 fn heading(design: Design, steps: Int) -> Text {
   rows = design.plate.grid.rows.with_noun("row", "rows")
   columns = design.plate.grid.columns.with_noun("column", "columns")
-  count = steps.with_noun("step", "steps")
+  count = steps.with_noun("{design.method.name} step", "{design.method.name} steps")
   "A plate of {rows} and {columns}, run for {nanos.text(design.until)} s in {count}\n"
 }
 

@@ -9,6 +9,7 @@ pub table Keyword | form: Str {
   cutout          | "cutout LETTER"
   edge            | "edge SIDE (insulated | held TEMPERATURE | air TEMPERATURE film H)"
   power           | "power HEATER-LETTER WATTS at SECONDS"
+  method          | "method (explicit | implicit)"
   step            | "step SECONDS"
   until           | "until SECONDS"
 }

@@ -2,15 +2,19 @@
 import ./design { Design }
 import ./explicit { StepBound }
 import ./frame { Frame }
+import ./implicit
 import ./ledger { Ledger }
 import ./nanos
 import ./network { Network }
 
 pub data StepTooLong { bound: StepBound }
 
+type Stepper = explicit | implicit(implicit.Stepper)
+
 pub type Simulation {
   design: read Design,
   network: Network,
+  stepper: Stepper,
   pub readonly now: Frame,
   powers: List<F64>,   // watts, by zone
   heating: List<F64>,  // watts, by cell
@@ -20,8 +24,19 @@ pub type Simulation {
 }
 
 pub fn Simulation.new(design: Design) -> Simulation {
+  // A run is refused exactly when its step is explicit and too long for a cell.
+  claim fails
+    == (design.method is :explicit
+      and explicit.refusal(Network.of(design.plate), design.step) is not none)
+
   network = Network.of(design.plate)
-  if explicit.refusal(network, design.step) is some(bound) { fail StepTooLong { bound } }
+  stepper: Stepper = match design.method {
+    :explicit => {
+      if explicit.refusal(network, design.step) is some(bound) { fail StepTooLong { bound } }
+      :explicit
+    }
+    :implicit => :implicit(implicit.Stepper.new(design.plate, network))
+  }
 
   Simulation {
     design,
@@ -30,6 +45,7 @@ pub fn Simulation.new(design: Design) -> Simulation {
     heating: List.filled(network.cell_count, 0.0),
     from_heaters: List.filled(design.plate.zones.size, 0.0),
     network,
+    stepper,
   }
 }
 
@@ -41,8 +57,19 @@ pub fn Simulation.step(edit self) {
   @switch_heaters()
   end = @design.timetable.step_end(@now.time, @design.step, @design.until)
   seconds = nanos.seconds(end - @now.time)
-  @count_energy(seconds)
-  explicit.advance(@network, edit @now.rises, @heating, seconds)
+
+  // Energy is counted at the temperatures that the method takes its flows from.
+  match edit @stepper {
+    :explicit => {
+      @count_energy(seconds)
+      explicit.advance(@network, edit @now.rises, @heating, seconds)
+    }
+    :implicit(stepper) => {
+      stepper.advance(@network, edit @now.rises, @heating, seconds)
+      @count_energy(seconds)
+    }
+  }
+
   @now.time = end
 }
 

@@ -1,14 +1,16 @@
+import ./design { Method }
 import ./samples { unit_text }
 
-fn finish(statements: Str, rows: Str) -> (Frame, Ledger) {
-  design = Design.read(unit_text(statements, rows))
+fn finish(method: Method, statements: Str, rows: Str) -> (Frame, Ledger) {
+  design = Design.read(unit_text("method {method.name}; {statements}", rows))
   var simulation = Simulation.new(design)
   while not simulation.is_finished() { simulation.step() }
   (simulation.now, simulation.ledger())
 }
 
 test "a pulse that falls between steps gives all of its energy, shared among the heater's cells" {
-  (frame, ledger) = finish("power H 600 at 0.31; power H 0 at 0.32; step 0.25; until 1", "H.H")
+  (frame, ledger) =
+    finish(each(Method.all), "power H 600 at 0.31; power H 0 at 0.32; step 0.25; until 1", "H.H")
   expect ledger.added().is_near(6.0, 1e-13) and ledger.stored().is_near(6.0, 1e-13)
   expect frame.temperature(each(0, 2)).is_near(23.0, 1e-13)
 }
@@ -16,7 +18,7 @@ test "a pulse that falls between steps gives all of its energy, shared among the
 test "a wall of two materials settles as the textbook says" {
   // The resistances are 2 for the alloy, 1 for the brass and 1 for the air, so 25 W flow.
   edges = "edge left held 100; edge right air 0 film 1"
-  (frame, ledger) = finish("{edges}; step 0.25; until 1000", "AABBB")
+  (frame, ledger) = finish(each(Method.all), "{edges}; step 0.25; until 1000", "AABBB")
   for cell, expected in [87.5, 62.5, 275.0 / 6.0, 37.5, 175.0 / 6.0] {
     expect frame.temperature(cell).is_near(expected, 1e-9)
   }
@@ -25,7 +27,7 @@ test "a wall of two materials settles as the textbook says" {
 }
 
 test "a bar whose end is suddenly held hot follows the error function" {
-  (frame, _) = finish("edge left held 120; step 0.1; until 100", "A".repeat(80))
+  (frame, _) = finish(each(Method.all), "edge left held 120; step 0.1; until 100", "A".repeat(80))
   for cell in 0..80 {
     expected = 20.0 + 100.0 * ((F64(cell) + 0.5) / 20.0).erfc()
     expect frame.temperature(cell).is_near(expected, 0.05)
@@ -33,11 +35,16 @@ test "a bar whose end is suddenly held hot follows the error function" {
 }
 
 test "no heat gets past a line of cutouts, even a diagonal one" {
-  (frame, _) = finish("power H 1000 at 0; step 0.25; until 50", "HA. A.A .AA")
+  (frame, _) = finish(each(Method.all), "power H 1000 at 0; step 0.25; until 50", "HA. A.A .AA")
   expect frame.temperature(1) > 1000.0
   expect [5, 7, 8].all(cell => frame.temperature(cell) == 20.0)
 }
 
-expect finish("step 0.6; until 1", "AAA") fails StepTooLong {
+expect finish(:explicit, "step 0.6; until 1", "AAA") fails StepTooLong {
   bound: StepBound { cell: 1, longest: 500_000_000 },
+}
+
+test "one enormous implicit step reaches the steady state, and doesn't overshoot it" {
+  (frame, _) = finish(:implicit, "edge left held 100; step 1e9; until 1e9", "AB BA")
+  expect 99.99999 < frame.temperature(each(0..4)) <= 100.0
 }

@@ -1,0 +1,75 @@
+// The implicit method (backward Euler): heat flows as the temperatures at the end of a step say.
+// However long the step, it doesn't overshoot or ring.
+import ./grid { Cell }
+import ./network { Network }
+import ./plate { Plate }
+import ./solver { Solver }
+
+// Factoring costs much more than solving, so it's only done again when the step's length changes.
+pub type Stepper { solver: Solver, factored_seconds: F64? = none }
+
+pub fn Stepper.new(plate: Plate, network: Network) -> Stepper {
+  var order = List<Cell>()
+  whole = Block { top: 0, left: 0, bottom: plate.grid.rows, right: plate.grid.columns }
+  dissect(plate, whole, edit order)
+  Stepper { solver: Solver.new(order, network.links) }
+}
+
+// `heating` is the watts that heaters put into each cell.
+pub fn Stepper.advance(
+  edit self,
+  network: Network,
+  edit rises: [F64],
+  heating: [F64],
+  seconds: F64,
+) {
+  if @factored_seconds != seconds {
+    @solver.factor(grounds(network, seconds))
+    @factored_seconds = seconds
+  }
+
+  // Each rise becomes its cell's source, which the solver turns into the new rise.
+  for node in network.nodes {
+    rises[node.cell] = node.capacity / seconds * rises[node.cell] + heating[node.cell]
+  }
+
+  for contact in network.contacts {
+    rises[contact.cell] += contact.conductance * contact.outside_rise
+  }
+
+  @solver.solve(edit rises)
+}
+
+// What ties each cell to a temperature that's already known: its own last one, and its edges'.
+fn grounds(network: Network, seconds: F64) -> List<F64> {
+  var by_cell = List.filled(network.cell_count, 0.0)
+  for node in network.nodes { by_cell[node.cell] = node.capacity / seconds }
+  for contact in network.contacts { by_cell[contact.cell] += contact.conductance }
+  by_cell
+}
+
+// A rectangle of cells. It stops just before `bottom` and `right`.
+type Block { top: Size, left: Size, bottom: Size, right: Size }
+
+// Nested dissection: lists each half of a block, and then the line between them. Eliminating one
+// half joins nothing to the other, so n cells take about n log n memory, whatever the map's shape.
+fn dissect(plate: Plate, block: Block, edit order: List<Cell>) {
+  (height, width) = (block.bottom - block.top, block.right - block.left)
+  if height == 0 or width == 0 { return }
+
+  line = if height > width {
+    middle = block.top + height / 2
+    dissect(plate, Block { ..block, bottom: middle }, edit order)
+    dissect(plate, Block { ..block, top: middle + 1 }, edit order)
+    List.filled_by(width, at => plate.grid.cell_at(middle, block.left + at))
+  } else {
+    middle = block.left + width / 2
+    dissect(plate, Block { ..block, right: middle }, edit order)
+    dissect(plate, Block { ..block, left: middle + 1 }, edit order)
+    List.filled_by(height, at => plate.grid.cell_at(block.top + at, middle))
+  }
+
+  for cell in line {
+    if plate.is_solid(cell) { order.push(cell) }
+  }
+}
