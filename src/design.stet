@@ -1,4 +1,5 @@
 // A whole design file: the plate, how to run it, and what to report.
+import ./grid { Cell }
 import ./nanos { Interval, Nanos }
 import ./plate { Plate }
 import ./plate_reader { read_plate }
@@ -7,23 +8,30 @@ import ./timetable { Switch, Timetable, Watts }
 
 pub type Method = explicit | implicit
 
+pub data Probe { name: Text, cell: Cell }
+
 pub data Design {
   plate: Plate,
   timetable: Timetable,
   method: Method,
   step: Interval,
   until: Interval,
+  probes: List<Probe>,
+  sample_every: Interval,
 }
 
 pub fn Design.read(text: Str) -> Design {
   sheet = Sheet.read(text)
   plate = read_plate(sheet)
+  until = read_interval(sheet.one(:until))
   Design {
     plate,
     timetable: read_timetable(sheet, plate),
     method: read_method(sheet.one(:method)),
     step: read_interval(sheet.one(:step)),
-    until: read_interval(sheet.one(:until)),
+    until,
+    probes: read_probes(sheet, plate),
+    sample_every: read_sampling(sheet, until),
   }
 }
 
@@ -36,8 +44,10 @@ fn read_time(statement: Statement, word: Str) -> Nanos {
     else fail statement.mistake("'{word}' isn't from 0 to 1e9 seconds, in whole nanoseconds")
 }
 
-fn read_interval(statement: Statement) -> Interval {
-  Interval.of(read_time(statement, statement.only_word()))
+fn read_interval(statement: Statement) -> Interval { interval(statement, statement.only_word()) }
+
+fn interval(statement: Statement, word: Str) -> Interval {
+  Interval.of(read_time(statement, word))
     else fail statement.mistake("'{statement.keyword.name}' has to be more than 0")
 }
 
@@ -65,4 +75,30 @@ fn read_switch(statement: Statement, plate: Plate) -> Switch {
   watts = Watts.of(statement.number(power))
     else fail statement.mistake("{power} isn't a power from 0 to 1e12")
   Switch { time: read_time(statement, time), heater, watts }
+}
+
+fn read_probes(sheet: Sheet, plate: Plate) -> List<Probe> {
+  var probes = List<Probe>()
+  for statement in sheet.all(:probe) {
+    [name, place] = statement.words else fail statement.wrong_form()
+    cell = plate.grid.cell_named(place) else {
+      last = plate.grid.name_of(plate.grid.cell_count() - 1)
+      fail statement.mistake("'{place}' isn't a cell from r1c1 to {last}")
+    }
+
+    if not plate.is_solid(cell) { fail statement.mistake("{place} is a cutout") }
+    if probes.any(probe => probe.name == name) {
+      fail statement.mistake("two probes are named '{name}'")
+    }
+
+    probes.push(Probe { name, cell })
+  }
+
+  probes
+}
+
+fn read_sampling(sheet: Sheet, until: Interval) -> Interval {
+  statement = sheet.at_most_one(:sample) else return until.ceil_div(10)
+  ["every", seconds] = statement.words else fail statement.wrong_form()
+  interval(statement, seconds)
 }

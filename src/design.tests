@@ -27,3 +27,10 @@ test "a timetable that can't be followed is refused" {
   expect mistake_in("power H 1 at 2; power H 3 at 2.0")
     == "line 9: this heater already has a power at 2 s"
 }
+
+test "a probe needs a solid cell and a name of its own" {
+  expect mistake_in("probe p r2c1") == "line 8: 'r2c1' isn't a cell from r1c1 to r1c3"
+  expect mistake_in("probe p r1c3") == "line 8: r1c3 is a cutout"
+  expect mistake_in("probe p r1c1; probe p r1c2") == "line 9: two probes are named 'p'"
+  expect mistake_in("sample every 0") == "line 8: 'sample' has to be more than 0"
+}

@@ -13,3 +13,17 @@ pub fn Frame.first(plate: Plate) -> Frame {
 }
 
 pub fn Frame.temperature(self, cell: Cell) -> F64 { @start + @rises[cell] }
+
+// The plate at both ends of a step. In between, each temperature is taken to change steadily, so
+// asking for a time inside a step doesn't alter the run.
+pub data Step { before: Frame, after: Frame }
+
+pub fn Step.temperature(self, cell: Cell, time: Nanos) -> F64 { @after.start + @rise(cell, time) }
+
+fn Step.rise(self, cell: Cell, time: Nanos) -> F64 {
+  require @before.time <= time <= @after.time
+
+  if time == @after.time { return @after.rises[cell] }
+  part = F64(time - @before.time) / F64(@after.time - @before.time)
+  @before.rises[cell] + part * (@after.rises[cell] - @before.rises[cell])
+}

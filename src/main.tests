@@ -12,11 +12,23 @@ fn refused(message: Str) -> CommandResult {
 // loses 0.5 J at its edge.
 test "a whole report, worked out by hand" with scenarios {
   input = unit_text(
-    "edge right held 20; power H 16 at 0; power H 0 at 0.5; method explicit; step 0.25; until 0.75",
+    """
+      edge right held 20; power H 16 at 0; power H 0 at 0.5
+      method explicit; step 0.25; until 0.75
+      probe core r1c2; probe rim r1c3; sample every 0.25
+      """,
     ".HA",
   )
   expected = """
     A plate of 1 row and 3 columns, run for 0.75 s in 3 explicit steps
+
+    Probes (C)
+      time (s)   core    rim
+                 r1c2   r1c3
+             0  20.00  20.00
+          0.25  24.00  20.00
+           0.5  27.00  21.00
+          0.75  25.50  22.00
 
     Energy (J)
       added                    8

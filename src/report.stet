@@ -7,10 +7,11 @@ import ./grid { Side }
 import ./ledger { Ledger }
 import ./nanos
 import ./plate { Plate }
-import ./study { Study }
+import ./study { Sample, Study }
 
 pub fn of(design: Design, study: Study) -> Text {
   var sections: List<Text> = [heading(design, study.steps)]
+  if not design.probes.is_empty() { sections.push(probe_section(design, study.samples)) }
   sections.push(ledger_section(design.plate, study.ledger))
   sections.join("\n")
 }
@@ -33,6 +34,21 @@ fn heading(design: Design, steps: Int) -> Text {
   columns = design.plate.grid.columns.with_noun("column", "columns")
   count = steps.with_noun("{design.method.name} step", "{design.method.name} steps")
   "A plate of {rows} and {columns}, run for {nanos.text(design.until)} s in {count}\n"
+}
+
+fn probe_section(design: Design, samples: [Sample]) -> Text {
+  var rows: List<List<Text>> = [["  time (s)"], [""]]
+  for probe in design.probes {
+    rows[0].push(probe.name)
+    rows[1].push(design.plate.grid.name_of(probe.cell))
+  }
+
+  for sample in samples {
+    time: List<Text> = ["  {nanos.text(sample.time)}"]
+    rows.push(time + sample.temperatures.map(temperature => temperature.to_fixed(2)))
+  }
+
+  "Probes (C)\n" + unicode.format_table(rows, List.filled(rows[0].size, unicode.Align.right))
 }
 
 fn ledger_section(plate: Plate, ledger: Ledger) -> Text {

@@ -12,6 +12,8 @@ pub table Keyword | form: Str {
   method          | "method (explicit | implicit)"
   step            | "step SECONDS"
   until           | "until SECONDS"
+  probe           | "probe NAME CELL"
+  sample          | "sample every SECONDS"
 }
 
 // Something that the designer has to mend. It has no line if it's about the whole file.

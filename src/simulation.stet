@@ -1,10 +1,10 @@
 // Advances a design through time, one step at a call.
 import ./design { Design }
 import ./explicit { StepBound }
-import ./frame { Frame }
+import ./frame { Frame, Step }
 import ./implicit
 import ./ledger { Ledger }
-import ./nanos
+import ./nanos { Nanos }
 import ./network { Network }
 
 pub data StepTooLong { bound: StepBound }
@@ -15,9 +15,9 @@ pub type Simulation {
   design: read Design,
   network: Network,
   stepper: Stepper,
-  pub readonly now: Frame,
-  powers: List<F64>,   // watts, by zone
-  heating: List<F64>,  // watts, by cell
+  pub readonly latest: Step,  // At first, this begins and ends at time 0.
+  powers: List<F64>,          // watts, by zone
+  heating: List<F64>,         // watts, by cell
   from_heaters: List<F64>,
   from_edges: [F64; 4] = [0.0; 4],
   to_edges: [F64; 4] = [0.0; 4],
@@ -40,7 +40,7 @@ pub fn Simulation.new(design: Design) -> Simulation {
 
   Simulation {
     design,
-    now: Frame.first(design.plate),
+    latest: Step { before: Frame.first(design.plate), after: Frame.first(design.plate) },
     powers: List.filled(design.plate.zones.size, 0.0),
     heating: List.filled(network.cell_count, 0.0),
     from_heaters: List.filled(design.plate.zones.size, 0.0),
@@ -49,32 +49,34 @@ pub fn Simulation.new(design: Design) -> Simulation {
   }
 }
 
-pub fn Simulation.is_finished(self) -> Bool { @now.time >= @design.until }
+pub fn Simulation.now(self) -> Nanos { @latest.after.time }
+pub fn Simulation.is_finished(self) -> Bool { @now() >= @design.until }
 
 pub fn Simulation.step(edit self) {
   require not @is_finished()
 
+  @latest.before = @latest.after
   @switch_heaters()
-  end = @design.timetable.step_end(@now.time, @design.step, @design.until)
-  seconds = nanos.seconds(end - @now.time)
+  end = @design.timetable.step_end(@now(), @design.step, @design.until)
+  seconds = nanos.seconds(end - @now())
 
   // Energy is counted at the temperatures that the method takes its flows from.
   match edit @stepper {
     :explicit => {
       @count_energy(seconds)
-      explicit.advance(@network, edit @now.rises, @heating, seconds)
+      explicit.advance(@network, edit @latest.after.rises, @heating, seconds)
     }
     :implicit(stepper) => {
-      stepper.advance(@network, edit @now.rises, @heating, seconds)
+      stepper.advance(@network, edit @latest.after.rises, @heating, seconds)
       @count_energy(seconds)
     }
   }
 
-  @now.time = end
+  @latest.after.time = end
 }
 
 fn Simulation.switch_heaters(edit self) {
-  for switch in @design.timetable.switches_at(@now.time) {
+  for switch in @design.timetable.switches_at(@now()) {
     @powers[switch.heater] = switch.watts
     nodes = @network.nodes.filter(node => node.zone == switch.heater)
     for node in nodes { @heating[node.cell] = switch.watts / F64(nodes.size) }
@@ -85,7 +87,7 @@ fn Simulation.switch_heaters(edit self) {
 fn Simulation.count_energy(edit self, seconds: F64) {
   for zone, watts in @powers { @from_heaters[zone] += watts * seconds }
   for contact in @network.contacts {
-    joules = contact.inflow(@now.rises) * seconds
+    joules = contact.inflow(@latest.after.rises) * seconds
     side = Int(contact.side)
     if joules > 0.0 { @from_edges[side] += joules } else { @to_edges[side] -= joules }
   }
@@ -93,6 +95,9 @@ fn Simulation.count_energy(edit self, seconds: F64) {
 
 pub fn Simulation.ledger(self) -> Ledger {
   var in_zones = List.filled(@design.plate.zones.size, 0.0)
-  for node in @network.nodes { in_zones[node.zone] += node.capacity * @now.rises[node.cell] }
+  for node in @network.nodes {
+    in_zones[node.zone] += node.capacity * @latest.after.rises[node.cell]
+  }
+
   Ledger { from_heaters: @from_heaters, from_edges: @from_edges, in_zones, to_edges: @to_edges }
 }

@@ -5,7 +5,7 @@ fn finish(method: Method, statements: Str, rows: Str) -> (Frame, Ledger) {
   design = Design.read(unit_text("method {method.name}; {statements}", rows))
   var simulation = Simulation.new(design)
   while not simulation.is_finished() { simulation.step() }
-  (simulation.now, simulation.ledger())
+  (simulation.latest.after, simulation.ledger())
 }
 
 test "a pulse that falls between steps gives all of its energy, shared among the heater's cells" {

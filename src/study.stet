@@ -1,16 +1,39 @@
 // Runs a design to its end, and collects what the report needs.
 import ./design { Design }
+import ./frame { Step }
 import ./ledger { Ledger }
+import ./nanos { Nanos }
 import ./simulation { Simulation }
 
-pub data Study { steps: Int, ledger: Ledger }
+// What each of the design's probes read at one time.
+pub data Sample { time: Nanos, temperatures: List<F64> }
+
+pub data Study { steps: Int, samples: List<Sample>, ledger: Ledger }
 
 pub fn Study.run(design: Design) -> Study {
   var simulation = Simulation.new(design), steps = 0
-  while not simulation.is_finished() {
+  var samples = List<Sample>()
+  loop {
+    add_samples(edit samples, design, simulation.latest)
+    if simulation.is_finished() { break }
+
     simulation.step()
     steps += 1
   }
 
-  Study { steps, ledger: simulation.ledger() }
+  Study { steps, samples, ledger: simulation.ledger() }
+}
+
+fn add_samples(edit samples: List<Sample>, design: Design, step: Step) {
+  while next_sample_time(design, samples) is some(time) and time <= step.after.time {
+    temperatures = design.probes.map(probe => step.temperature(probe.cell, time))
+    samples.push(Sample { time, temperatures })
+  }
+}
+
+// A history runs from time 0 to the very end, even if its last interval is a short one.
+fn next_sample_time(design: Design, samples: [Sample]) -> Nanos? {
+  if design.probes.is_empty() { return none }
+  last = samples.last() else return 0
+  if last.time == design.until { none } else { min(last.time + design.sample_every, design.until) }
 }
