@@ -18,6 +18,7 @@ pub data Design {
   until: Interval,
   probes: List<Probe>,
   sample_every: Interval,
+  heat_map_times: List<Nanos>,  // in order
 }
 
 pub fn Design.read(text: Str) -> Design {
@@ -32,6 +33,7 @@ pub fn Design.read(text: Str) -> Design {
     until,
     probes: read_probes(sheet, plate),
     sample_every: read_sampling(sheet, until),
+    heat_map_times: read_heat_map_times(sheet, until),
   }
 }
 
@@ -101,4 +103,21 @@ fn read_sampling(sheet: Sheet, until: Interval) -> Interval {
   statement = sheet.at_most_one(:sample) else return until.ceil_div(10)
   ["every", seconds] = statement.words else fail statement.wrong_form()
   interval(statement, seconds)
+}
+
+fn read_heat_map_times(sheet: Sheet, until: Interval) -> List<Nanos> {
+  var times = sheet.all(:heatmap).map(statement => {
+    ["at", seconds] = statement.words else fail statement.wrong_form()
+    time = read_time(statement, seconds)
+    if time > until {
+      fail statement.mistake("the run ends at {nanos.text(until)} s")
+    }
+
+    time
+  })
+
+  if times.is_empty() { return [until] }
+  times.sort()
+  times.dedup()
+  times
 }

@@ -34,3 +34,5 @@ test "a probe needs a solid cell and a name of its own" {
   expect mistake_in("probe p r1c1; probe p r1c2") == "line 9: two probes are named 'p'"
   expect mistake_in("sample every 0") == "line 8: 'sample' has to be more than 0"
 }
+
+expect mistake_in("heatmap at 11") == "line 8: the run ends at 10 s"

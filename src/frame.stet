@@ -20,6 +20,14 @@ pub data Step { before: Frame, after: Frame }
 
 pub fn Step.temperature(self, cell: Cell, time: Nanos) -> F64 { @after.start + @rise(cell, time) }
 
+pub fn Step.frame_at(self, time: Nanos) -> Frame {
+  Frame {
+    time,
+    start: @after.start,
+    rises: List.filled_by(@after.rises.size, cell => @rise(cell, time)),
+  }
+}
+
 fn Step.rise(self, cell: Cell, time: Nanos) -> F64 {
   require @before.time <= time <= @after.time
 

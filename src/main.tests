@@ -30,6 +30,12 @@ test "a whole report, worked out by hand" with scenarios {
            0.5  27.00  21.00
           0.75  25.50  22.00
 
+    Heat map at 0.75 s: 22.00 to 25.50 C, hottest at r1c2 (chip)
+         1
+      1 | @.|
+      from [.] 22.00  [:] 22.39  [-] 22.78  [=] 23.17  [+] 23.56
+           [*] 23.94  [#] 24.33  [%] 24.72  [@] 25.11
+
     Energy (J)
       added                    8
         by chip                8

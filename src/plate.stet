@@ -35,6 +35,15 @@ pub data Plate {
 pub fn Plate.is_solid(self, cell: Cell) -> Bool { cell < @cells.size and @cells[cell] is not none }
 pub fn Plate.edge(self, side: Side) -> Edge { @edges[Int(side)] }
 
+pub fn Plate.solid_cells(self) -> List<Cell> {
+  var solids = List<Cell>()
+  for cell in 0..@cells.size {
+    if @is_solid(cell) { solids.push(cell) }
+  }
+
+  solids
+}
+
 // Names a cell and says what it is, as in "r3c12 (copper)".
 pub fn Plate.describe(self, cell: Cell) -> Text {
   what = if @cells[cell] is some(zone) { @zones[zone].name } else { "cutout" }

@@ -4,6 +4,7 @@ import unicode
 import ./design { Design }
 import ./explicit { StepBound }
 import ./grid { Side }
+import ./heat_map
 import ./ledger { Ledger }
 import ./nanos
 import ./plate { Plate }
@@ -12,6 +13,7 @@ import ./study { Sample, Study }
 pub fn of(design: Design, study: Study) -> Text {
   var sections: List<Text> = [heading(design, study.steps)]
   if not design.probes.is_empty() { sections.push(probe_section(design, study.samples)) }
+  for frame in study.frames { sections.push(heat_map.draw(design.plate, frame)) }
   sections.push(ledger_section(design.plate, study.ledger))
   sections.join("\n")
 }

@@ -14,6 +14,7 @@ pub table Keyword | form: Str {
   until           | "until SECONDS"
   probe           | "probe NAME CELL"
   sample          | "sample every SECONDS"
+  heatmap         | "heatmap at SECONDS"
 }
 
 // Something that the designer has to mend. It has no line if it's about the whole file.

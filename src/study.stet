@@ -1,6 +1,6 @@
 // Runs a design to its end, and collects what the report needs.
 import ./design { Design }
-import ./frame { Step }
+import ./frame { Frame, Step }
 import ./ledger { Ledger }
 import ./nanos { Nanos }
 import ./simulation { Simulation }
@@ -8,20 +8,21 @@ import ./simulation { Simulation }
 // What each of the design's probes read at one time.
 pub data Sample { time: Nanos, temperatures: List<F64> }
 
-pub data Study { steps: Int, samples: List<Sample>, ledger: Ledger }
+pub data Study { steps: Int, samples: List<Sample>, frames: List<Frame>, ledger: Ledger }
 
 pub fn Study.run(design: Design) -> Study {
   var simulation = Simulation.new(design), steps = 0
-  var samples = List<Sample>()
+  var samples = List<Sample>(), frames = List<Frame>()
   loop {
     add_samples(edit samples, design, simulation.latest)
+    add_frames(edit frames, design, simulation.latest)
     if simulation.is_finished() { break }
 
     simulation.step()
     steps += 1
   }
 
-  Study { steps, samples, ledger: simulation.ledger() }
+  Study { steps, samples, frames, ledger: simulation.ledger() }
 }
 
 fn add_samples(edit samples: List<Sample>, design: Design, step: Step) {
@@ -36,4 +37,10 @@ fn next_sample_time(design: Design, samples: [Sample]) -> Nanos? {
   if design.probes.is_empty() { return none }
   last = samples.last() else return 0
   if last.time == design.until { none } else { min(last.time + design.sample_every, design.until) }
+}
+
+fn add_frames(edit frames: List<Frame>, design: Design, step: Step) {
+  while design.heat_map_times.get(frames.size) is some(time) and time <= step.after.time {
+    frames.push(step.frame_at(time))
+  }
 }
