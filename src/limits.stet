@@ -1,0 +1,98 @@
+// Watches a run for a temperature limit being crossed.
+import ./frame { Frame, Step }
+import ./grid { Cell }
+import ./nanos { Nanos }
+import ./plate { Celsius }
+
+// `cells` are those that the limit applies to, in reading order.
+pub data Limit { name: Text, temperature: Celsius, cells: List<Cell> } where not cells.is_empty()
+
+// A cell that only settles at a limit, beside an edge held there, mustn't cross it by rounding.
+const margin = 1e-6
+
+fn Limit.threshold(self) -> F64 {
+  claim result < @temperature + 0.01
+
+  @temperature + margin
+}
+
+fn Limit.is_over(self, frame: Frame, cell: Cell) -> Bool { frame.temperature(cell) > @threshold() }
+
+// When a cell went over the limit, given that it's over by the end of the step.
+fn Limit.crossing_seconds(self, step: Step, cell: Cell) -> F64 {
+  began = nanos.seconds(step.before.time)
+  if @is_over(step.before, cell) { return began }
+
+  (before, after) = (step.before.temperature(cell), step.after.temperature(cell))
+  part = (@threshold() - before) / (after - before)
+  began + part * nanos.seconds(step.after.time - step.before.time)
+}
+
+// Which cells of the map were over a limit at one time.
+pub data Overheating { time: Nanos, is_over: List<Bool>, count: Size }
+
+fn Limit.overheating(self, frame: Frame) -> Overheating {
+  claim result.is_over.size == frame.rises.size
+  claim every cell, is_over in result.is_over {
+    is_over == (@cells.has(cell) and @is_over(frame, cell))
+  }
+
+  var is_over = List.filled(frame.rises.size, false)
+  for cell in @cells { is_over[cell] = @is_over(frame, cell) }
+  Overheating { time: frame.time, count: is_over.count(over => over), is_over }
+}
+
+// `overheating` is how things stood when that step ended.
+pub data Crossing { seconds: F64, cell: Cell, overheating: Overheating }
+
+fn Limit.first_crossing(self, step: Step) -> Crossing? {
+  claim (result is none) == every cell in @cells { not @is_over(step.after, cell) }
+  claim if result is some(crossing) {
+    @cells.has(crossing.cell) and @is_over(step.after, crossing.cell)
+  }
+
+  // However hot or cold the limit, a cell that's a hundredth of a degree over isn't passed as safe.
+  claim if result is none {
+    every cell in @cells { not (step.after.temperature(cell) >= @temperature + 0.01) }
+  }
+
+  over = @cells.filter(cell => @is_over(step.after, cell))
+  first = try over.min_by(cell => @crossing_seconds(step, cell))
+  Crossing {
+    seconds: @crossing_seconds(step, first),
+    cell: first,
+    overheating: @overheating(step.after),
+  }
+}
+
+pub data Peak { time: Nanos, cell: Cell, temperature: F64 }
+
+pub type Watch {
+  pub readonly limit: Limit,
+  pub readonly peak: Peak,
+  pub readonly crossing: Crossing? = none,
+  pub readonly widest: Overheating? = none,  // the first time that the most cells were over
+}
+
+pub fn Watch.new(take limit: Limit, start: Celsius) -> Watch {
+  Watch { peak: Peak { time: 0, cell: limit.cells[0], temperature: start }, limit }
+}
+
+pub fn Watch.observe(edit self, step: Step) {
+  // No crossing is missed, and a later one never replaces the first.
+  claim if @crossing is none {
+    every cell in @limit.cells { not @limit.is_over(step.after, cell) }
+  }
+
+  claim if (old @crossing) is not none { identical(@crossing, old @crossing) }
+
+  var count = 0
+  for cell in @limit.cells {
+    temperature = step.after.temperature(cell)
+    if temperature > @peak.temperature { @peak = Peak { time: step.after.time, cell, temperature } }
+    if @limit.is_over(step.after, cell) { count += 1 }
+  }
+
+  if count > 0 and @crossing is none { @crossing = @limit.first_crossing(step) }
+  if count > (@widest?.count else 0) { @widest = @limit.overheating(step.after) }
+}

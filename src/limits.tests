@@ -1,0 +1,43 @@
+// Watches the first three cells for 50 degrees, through frames that are a second apart.
+fn watch(history: List<List<F64>>) -> Watch {
+  frames = List.filled_by(history.size, at => Frame {
+    time: at * nanos.per_second,
+    start: 0.0,
+    rises: history[at],
+  })
+
+  var watch = Watch.new(Limit { name: "glue", temperature: 50.0, cells: [0, 1, 2] }, 0.0)
+  for at, after in frames {
+    watch.observe(Step { before: frames[max(at - 1, 0)], after })
+  }
+
+  watch
+}
+
+test "the first cell over is named, though another ends the step hotter" {
+  crossing = watch([[0.0, 0.0, 0.0], [0.0, 49.0, 0.0], [100.0, 53.0, 9.0]]).crossing
+    else panic("it's crossed")
+  expect crossing.cell == 1 and crossing.seconds.is_near(1.25, 1e-6)
+  expect crossing.overheating.is_over == [true, true, false]
+}
+
+test "a later and worse crossing leaves the first alone, and a tie goes by reading order" {
+  seen = watch([
+    [0.0, 0.0, 0.0],
+    [0.0, 60.0, 60.0],
+    [0.0, 0.0, 0.0],
+    [70.0, 70.0, 90.0],
+    [60.0, 60.0, 60.0],
+  ])
+  expect seen.crossing?.cell == 1
+  expect seen.peak == Peak { time: 3_000_000_000, cell: 2, temperature: 90.0 }
+  expect seen.widest == Overheating { time: 3_000_000_000, is_over: [true, true, true], count: 3 }
+}
+
+test "reaching a limit isn't crossing it, and other cells don't count" {
+  expect watch([[0.0, 0.0, 0.0, 0.0], [50.0, 50.0000000001, 0.0, 99.0]]).crossing is none
+}
+
+test "a cell that starts over the limit crosses it at time 0" {
+  expect watch([[0.0, 0.0, 51.0], [0.0, 0.0, 0.0]]).crossing?.seconds == 0.0
+}
