@@ -1,8 +1,9 @@
 // A whole design file: the plate, how to run it, and what to report.
 import ./grid { Cell }
+import ./limits { Limit }
 import ./nanos { Interval, Nanos }
 import ./plate { Plate }
-import ./plate_reader { read_plate }
+import ./plate_reader { celsius, read_plate }
 import ./sheet { Sheet, Statement }
 import ./timetable { Switch, Timetable, Watts }
 
@@ -16,6 +17,7 @@ pub data Design {
   method: Method,
   step: Interval,
   until: Interval,
+  limits: List<Limit>,
   probes: List<Probe>,
   sample_every: Interval,
   heat_map_times: List<Nanos>,  // in order
@@ -31,6 +33,7 @@ pub fn Design.read(text: Str) -> Design {
     method: read_method(sheet.one(:method)),
     step: read_interval(sheet.one(:step)),
     until,
+    limits: read_limits(sheet, plate),
     probes: read_probes(sheet, plate),
     sample_every: read_sampling(sheet, until),
     heat_map_times: read_heat_map_times(sheet, until),
@@ -77,6 +80,42 @@ fn read_switch(statement: Statement, plate: Plate) -> Switch {
   watts = Watts.of(statement.number(power))
     else fail statement.mistake("{power} isn't a power from 0 to 1e12")
   Switch { time: read_time(statement, time), heater, watts }
+}
+
+fn read_limits(sheet: Sheet, plate: Plate) -> List<Limit> {
+  var found = List<Limit>()
+  for statement in sheet.all(:limit) {
+    cells = match statement.words {
+      [_, _] => plate.solid_cells()
+      [_, _, "in", letters] => cells_drawn_with(statement, letters, plate)
+      else => fail statement.wrong_form()
+    }
+
+    name = statement.words[0]
+    if found.any(limit => limit.name == name) {
+      fail statement.mistake("two limits are named '{name}'")
+    }
+
+    found.push(Limit { name, temperature: celsius(statement, statement.words[1]), cells })
+  }
+
+  found
+}
+
+fn cells_drawn_with(statement: Statement, letters: Str, plate: Plate) -> List<Cell> {
+  var cells = List<Cell>()
+  for letter in letters.chars {
+    drawn = plate.solid_cells().filter(cell => plate.zone_at(cell)?.letter == letter)
+    if drawn.is_empty() {
+      fail statement.mistake("no solid cell is drawn with '{letter}'")
+    }
+
+    cells.append(drawn)
+  }
+
+  cells.sort()
+  cells.dedup()
+  cells
 }
 
 fn read_probes(sheet: Sheet, plate: Plate) -> List<Probe> {

@@ -36,3 +36,9 @@ test "a probe needs a solid cell and a name of its own" {
 }
 
 expect mistake_in("heatmap at 11") == "line 8: the run ends at 10 s"
+
+test "a limit has to apply to something" {
+  expect mistake_in("limit glue 80 in AB") == "line 8: no solid cell is drawn with 'B'"
+  expect mistake_in("limit glue 80 in .") == "line 8: no solid cell is drawn with '.'"
+  expect mistake_in("limit glue 80; limit glue 90") == "line 9: two limits are named 'glue'"
+}

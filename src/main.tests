@@ -16,11 +16,24 @@ test "a whole report, worked out by hand" with scenarios {
       edge right held 20; power H 16 at 0; power H 0 at 0.5
       method explicit; step 0.25; until 0.75
       probe core r1c2; probe rim r1c3; sample every 0.25
+      limit glue 21.5; limit paint 25 in A
       """,
     ".HA",
   )
   expected = """
     A plate of 1 row and 3 columns, run for 0.75 s in 3 explicit steps
+
+    Limit glue (21.5 C): first crossed at 0.09375 s in r1c2 (chip)
+      Peak of 27.00 C at 0.5 s in r1c2 (chip)
+      Overheated after the step that crossed it, at 0.25 s:
+        region 1, 1 cell
+          r1c2
+      Overheated most widely, at 0.75 s:
+        region 1, 2 cells
+          r1c2 r1c3
+
+    Limit paint (25 C): never crossed
+      Peak of 22.00 C at 0.75 s in r1c3 (alloy)
 
     Probes (C)
       time (s)   core    rim

@@ -103,9 +103,9 @@ fn face_area(plate: Plate, side: Side) -> F64 {
 
 // The resistance from the center of a solid cell to one of its faces, in K/W.
 fn half_resistance(plate: Plate, cell: Cell, side: Side) -> F64 {
-  zone = plate.cells[cell] else panic("a cutout has no faces")
+  zone = plate.zone_at(cell) else panic("a cutout has no faces")
   length = if side is :left | :right { plate.cell_width } else { plate.cell_height }
-  length / 2.0 / (plate.zones[zone].material.conductivity * face_area(plate, side))
+  length / 2.0 / (zone.material.conductivity * face_area(plate, side))
 }
 
 // The watts that come in through this face, which are negative if heat is leaving.

@@ -33,6 +33,7 @@ pub data Plate {
 }
 
 pub fn Plate.is_solid(self, cell: Cell) -> Bool { cell < @cells.size and @cells[cell] is not none }
+pub fn Plate.zone_at(self, cell: Cell) -> read Zone? { @zones[try @cells[cell]] }
 pub fn Plate.edge(self, side: Side) -> Edge { @edges[Int(side)] }
 
 pub fn Plate.solid_cells(self) -> List<Cell> {
@@ -46,6 +47,5 @@ pub fn Plate.solid_cells(self) -> List<Cell> {
 
 // Names a cell and says what it is, as in "r3c12 (copper)".
 pub fn Plate.describe(self, cell: Cell) -> Text {
-  what = if @cells[cell] is some(zone) { @zones[zone].name } else { "cutout" }
-  "{@grid.name_of(cell)} ({what})"
+  "{@grid.name_of(cell)} ({@zone_at(cell)?.name else "cutout"})"
 }

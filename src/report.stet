@@ -6,12 +6,14 @@ import ./explicit { StepBound }
 import ./grid { Side }
 import ./heat_map
 import ./ledger { Ledger }
+import ./limit_report
 import ./nanos
 import ./plate { Plate }
 import ./study { Sample, Study }
 
 pub fn of(design: Design, study: Study) -> Text {
   var sections: List<Text> = [heading(design, study.steps)]
+  for watch in study.watches { sections.push(limit_report.of(design.plate, watch)) }
   if not design.probes.is_empty() { sections.push(probe_section(design, study.samples)) }
   for frame in study.frames { sections.push(heat_map.draw(design.plate, frame)) }
   sections.push(ledger_section(design.plate, study.ledger))

@@ -15,6 +15,7 @@ pub table Keyword | form: Str {
   probe           | "probe NAME CELL"
   sample          | "sample every SECONDS"
   heatmap         | "heatmap at SECONDS"
+  limit           | "limit NAME TEMPERATURE [in LETTERS]"
 }
 
 // Something that the designer has to mend. It has no line if it's about the whole file.

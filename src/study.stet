@@ -2,27 +2,36 @@
 import ./design { Design }
 import ./frame { Frame, Step }
 import ./ledger { Ledger }
+import ./limits { Watch }
 import ./nanos { Nanos }
 import ./simulation { Simulation }
 
 // What each of the design's probes read at one time.
 pub data Sample { time: Nanos, temperatures: List<F64> }
 
-pub data Study { steps: Int, samples: List<Sample>, frames: List<Frame>, ledger: Ledger }
+pub data Study {
+  steps: Int,
+  samples: List<Sample>,
+  frames: List<Frame>,
+  watches: List<Watch>,
+  ledger: Ledger,
+}
 
 pub fn Study.run(design: Design) -> Study {
   var simulation = Simulation.new(design), steps = 0
   var samples = List<Sample>(), frames = List<Frame>()
+  var watches = design.limits.map(limit => Watch.new(limit, design.plate.start))
   loop {
     add_samples(edit samples, design, simulation.latest)
     add_frames(edit frames, design, simulation.latest)
+    for edit watch in watches { watch.observe(simulation.latest) }
     if simulation.is_finished() { break }
 
     simulation.step()
     steps += 1
   }
 
-  Study { steps, samples, frames, ledger: simulation.ledger() }
+  Study { steps, samples, frames, watches, ledger: simulation.ledger() }
 }
 
 fn add_samples(edit samples: List<Sample>, design: Design, step: Step) {
