@@ -18,6 +18,7 @@ pub fn Frame.temperature(self, cell: Cell) -> F64 { @start + @rises[cell] }
 // asking for a time inside a step doesn't alter the run.
 pub data Step { before: Frame, after: Frame }
 
+pub fn Step.length(self) -> Nanos { @after.time - @before.time }
 pub fn Step.temperature(self, cell: Cell, time: Nanos) -> F64 { @after.start + @rise(cell, time) }
 
 pub fn Step.frame_at(self, time: Nanos) -> Frame {
@@ -32,6 +33,6 @@ fn Step.rise(self, cell: Cell, time: Nanos) -> F64 {
   require @before.time <= time <= @after.time
 
   if time == @after.time { return @after.rises[cell] }
-  part = F64(time - @before.time) / F64(@after.time - @before.time)
+  part = F64(time - @before.time) / F64(@length())
   @before.rises[cell] + part * (@after.rises[cell] - @before.rises[cell])
 }

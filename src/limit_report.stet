@@ -1,7 +1,6 @@
 // Words what happened to one limit.
-import printf
 import ./grid { Grid }
-import ./limits { Overheating, Watch }
+import ./limits { Crossing, Overheating, Watch }
 import ./nanos
 import ./plate { Plate }
 import ./regions
@@ -15,7 +14,7 @@ pub fn of(plate: Plate, watch: Watch) -> Text {
     + "in {plate.describe(peak.cell)}\n"
   crossing = watch.crossing else return "{title}: never crossed\n{peak_line}"
 
-  seconds = printf.format_double(crossing.seconds, 'g', 5)
+  seconds = crossing_time(crossing)
   var text = "{title}: first crossed at {seconds} s in {plate.describe(crossing.cell)}\n{peak_line}"
   text.add(list_regions(plate.grid, "after the step that crossed it", crossing.overheating))
   if watch.widest is some(widest) and widest.time != crossing.overheating.time {
@@ -23,6 +22,12 @@ pub fn of(plate: Plate, watch: Watch) -> Text {
   }
 
   text
+}
+
+// The time is interpolated, so it's given only as far as the third digit of its step's length.
+fn crossing_time(crossing: Crossing) -> Text {
+  first_place = "{nanos.per_second}".size - "{crossing.step_length}".size
+  crossing.seconds.to_fixed(max(first_place + 2, 0)).without_trailing_zeros()
 }
 
 fn list_regions(grid: Grid, when: Str, overheating: Overheating) -> Text {

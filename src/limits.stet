@@ -25,7 +25,7 @@ fn Limit.crossing_seconds(self, step: Step, cell: Cell) -> F64 {
 
   (before, after) = (step.before.temperature(cell), step.after.temperature(cell))
   part = (@threshold() - before) / (after - before)
-  began + part * nanos.seconds(step.after.time - step.before.time)
+  began + part * nanos.seconds(step.length())
 }
 
 // Which cells of the map were over a limit at one time.
@@ -42,8 +42,8 @@ fn Limit.overheating(self, frame: Frame) -> Overheating {
   Overheating { time: frame.time, count: is_over.count(over => over), is_over }
 }
 
-// `overheating` is how things stood when that step ended.
-pub data Crossing { seconds: F64, cell: Cell, overheating: Overheating }
+// `seconds` falls inside a step, and `overheating` is how things stood when that step ended.
+pub data Crossing { seconds: F64, cell: Cell, step_length: Nanos, overheating: Overheating }
 
 fn Limit.first_crossing(self, step: Step) -> Crossing? {
   claim (result is none) == every cell in @cells { not @is_over(step.after, cell) }
@@ -61,6 +61,7 @@ fn Limit.first_crossing(self, step: Step) -> Crossing? {
   Crossing {
     seconds: @crossing_seconds(step, first),
     cell: first,
+    step_length: step.length(),
     overheating: @overheating(step.after),
   }
 }

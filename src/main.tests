@@ -23,7 +23,7 @@ test "a whole report, worked out by hand" with scenarios {
   expected = """
     A plate of 1 row and 3 columns, run for 0.75 s in 3 explicit steps
 
-    Limit glue (21.5 C): first crossed at 0.09375 s in r1c2 (chip)
+    Limit glue (21.5 C): first crossed at 0.094 s in r1c2 (chip)
       Peak of 27.00 C at 0.5 s in r1c2 (chip)
       Overheated after the step that crossed it, at 0.25 s:
         region 1, 1 cell
@@ -92,5 +92,24 @@ test "options take the place of the design's method and step" with scenarios {
     expect run_command("- --step 0.3333", input: input).stdout.contains("in 4 explicit steps")
     expect run_command("- --step 0.3334", input: input).exit_code == 1
     expect run_command("- --step 0", input: input).exit_code == 2
+  })
+}
+
+test "a late, short pulse is timed finely, and each of its regions is listed" with scenarios {
+  pulse = "power H 3e4 at 500000; power H 0 at 500000.01"
+  input = unit_text("{pulse}; method implicit; step 1e5; until 1e6; limit glue 45", "H.H ..H")
+  expected = """
+    Limit glue (45 C): first crossed at 500000.0025 s in r1c1 (chip)
+      Peak of 120.00 C at 500000.01 s in r1c1 (chip)
+      Overheated after the step that crossed it, at 500000.01 s:
+        region 1, 1 cell
+          r1c1
+        region 2, 2 cells
+          r1c3 r2c3
+
+    Heat map
+    """
+  with_tool(() => {
+    expect run_command("-", input: input).stdout.contains(expected)
   })
 }
