@@ -1,0 +1,249 @@
+// Random plates, checked against a slow model that shares no code with the program, and against
+// what physics forbids.
+import random
+import ./design { Design }
+import ./study { Study }
+
+// Times are in tenths of a second.
+type Sketch {
+  map: List<Text>,
+  width: F64,
+  height: F64,
+  edges: List<Boundary>,     // left, right, top, bottom
+  powers: List<(Int, F64)>,  // H's, in order of time. J always gives 1.5 times as much.
+  step: Int,
+  until: Int,
+}
+
+type Boundary = insulated | held(F64) | air(F64, F64)
+
+const start = 20.0
+const thickness = 0.5
+const sides: List<Text> = ["left", "right", "top", "bottom"]
+const directions = [(0, -1), (0, 1), (-1, 0), (1, 0)]
+
+fn conductivity(letter: u8) -> F64 {
+  if letter is 'A' | 'H' { 0.7 } else { 4.3 }
+}
+
+fn heat_per_volume(letter: u8) -> F64 {
+  if letter is 'A' | 'H' { 1.3 * 2.1 } else { 3.1 * 2.3 }
+}
+
+fn random_sketch(seed: u32) -> Sketch {
+  var rng = random.new(seed)
+  (rows, columns) = (1 + rng.below(5), 2 + rng.below(4))
+  var letters = List.filled_by(rows * columns, _ => "AABBHJ.."[rng.below(8)])
+  (letters[0], letters[1]) = ('H', 'J')
+  rng.shuffle(edit letters)
+  Sketch {
+    map: letters.chunks(columns).map(row => row.utf8_lossy()),
+    width: 0.5 + rng.float(),
+    height: 0.5 + rng.float(),
+    edges: List.filled_by(4, _ => match rng.below(3) {
+      0 => Boundary.insulated
+      1 => Boundary.held(100.0 * rng.float())
+      else => Boundary.air(100.0 * rng.float(), 0.1 + rng.float())
+    }),
+    powers: List.filled_by(rng.below(4), at => (at * 10 + rng.below(10), 50.0 * F64(rng.below(3)))),
+    step: 1 + rng.below(5),
+    until: 1 + rng.below(40),
+  }
+}
+
+fn Sketch.text(self, method: Str) -> Text {
+  var text = """
+    cell {@width} {@height}
+    thickness {thickness}
+    start {start}
+    material A alloy conductivity 0.7 density 1.3 specific-heat 2.1
+    material B brass conductivity 4.3 density 3.1 specific-heat 2.3
+    heater H one of A
+    heater J two of B
+    cutout .
+    method {method}
+    step {@step}e-1
+    until {@until}e-1
+    limit glue 35
+
+    """
+  for side, edge in @edges {
+    text.add(match edge {
+      :insulated => "edge {sides[side]} insulated\n"
+      :held(temperature) => "edge {sides[side]} held {temperature}\n"
+      :air(temperature, film) => "edge {sides[side]} air {temperature} film {film}\n"
+    })
+  }
+
+  for (time, watts) in @powers.reversed() {
+    text.add("power H {watts} at {time}e-1\npower J {1.5 * watts} at {time}e-1\n")
+  }
+
+  text + "map\n" + @map.join("\n")
+}
+
+// A cell's heat balance: capacity * dT/dt == supply + the sum of weights[other] * T[other].
+type Balance { letter: u8, capacity: F64, supply: F64 = 0.0, weights: List<F64> }
+
+fn Sketch.balance(self, cell: Int, time: Int) -> Balance {
+  letters = @map.join("")
+  (letter, columns) = (letters[cell], @map[0].size)
+  capacity = heat_per_volume(letter) * @width * @height * thickness
+  var balance = Balance { letter, capacity, weights: List.filled(letters.size, 0.0) }
+  if letter == '.' { return balance }
+
+  if letter is 'H' | 'J' and @powers.last_where(power => power.0 <= time) is some((_, watts)) {
+    total = if letter == 'J' { 1.5 * watts } else { watts }
+    balance.supply = total / F64(letters.bytes.count(other => other == letter))
+  }
+
+  for side, (down, across) in directions {
+    (length, area) = if down == 0 {
+      (@width, @height * thickness)
+    } else {
+      (@height, @width * thickness)
+    }
+
+    (row, column) = (cell / columns + down, cell % columns + across)
+    own = conductivity(letter)
+    if 0 <= row < @map.size and 0 <= column < columns {
+      if @map[row][column] == '.' { continue }
+      other = conductivity(@map[row][column])
+      weight = 2.0 * own * other / (own + other) * area / length
+      balance.weights[row * columns + column] += weight
+      balance.weights[cell] -= weight
+    } else {
+      (outside, weight) = match @edges[side] {
+        :insulated => continue
+        :held(temperature) => (temperature, 2.0 * own * area / length)
+        :air(temperature, film) => (temperature, area / (0.5 * length / own + 1.0 / film))
+      }
+
+      balance.supply += weight * outside
+      balance.weights[cell] -= weight
+    }
+  }
+
+  balance
+}
+
+fn Sketch.balances(self, time: Int) -> List<Balance> {
+  List.filled_by(@map.size * @map[0].size, cell => @balance(cell, time))
+}
+
+fn forward(balances: [Balance], now: [F64], seconds: F64) -> List<F64> {
+  List.filled_by(now.size, cell => {
+    var watts = balances[cell].supply
+    for other, weight in balances[cell].weights { watts += weight * now[other] }
+    now[cell] + watts * seconds / balances[cell].capacity
+  })
+}
+
+// Gauss-Jordan elimination on the whole matrix.
+fn backward(balances: [Balance], now: [F64], seconds: F64) -> List<F64> {
+  var rows = balances.map(balance => balance.weights.map(weight => -weight * seconds))
+  for cell, balance in balances {
+    rows[cell][cell] += balance.capacity
+    rows[cell].push(balance.capacity * now[cell] + balance.supply * seconds)
+  }
+
+  for pivot in 0..now.size {
+    for row in 0..now.size {
+      if row == pivot { continue }
+      factor = rows[row][pivot] / rows[pivot][pivot]
+      for column in 0..=now.size { rows[row][column] -= factor * rows[pivot][column] }
+    }
+  }
+
+  List.filled_by(now.size, cell => rows[cell][now.size] / rows[cell][cell])
+}
+
+// The last temperatures, and when any cell first passed 35 degrees by a millionth.
+fn Sketch.run(self, method: Str) -> (List<F64>, F64?) {
+  var now = List.filled(@map.size * @map[0].size, start), time = 0, crossings = List<F64>()
+  while time < @until {
+    var end = time + 1
+    while end < min(time + @step, @until) and @powers.all(power => power.0 != end) { end += 1 }
+    seconds = F64(end - time) / 10.0
+    balances = @balances(time)
+    next = if method == "explicit" {
+      forward(balances, now, seconds)
+    } else {
+      backward(balances, now, seconds)
+    }
+
+    for cell in 0..now.size {
+      if now[cell] <= 35.000001 < next[cell] {
+        crossings.push(
+          F64(time) / 10.0 + seconds * (35.000001 - now[cell]) / (next[cell] - now[cell])
+        )
+      }
+    }
+
+    (now, time) = (next, end)
+  }
+
+  (now, crossings.min())
+}
+
+test "a run agrees with the model, or is refused for a cell that would overshoot" (
+  seed: u32,
+  is_explicit: Bool,
+) {
+  sketch = random_sketch(seed)
+  method = if is_explicit { "explicit" } else { "implicit" }
+  balances = sketch.balances(0)
+  overshoots = List.filled_by(balances.size, cell => {
+    -balances[cell].weights[cell] * F64(sketch.step) / 10.0 > balances[cell].capacity
+  })
+
+  design = Design.read(sketch.text(method))
+  study = Study.run(design) catch too_long {
+    expect is_explicit and overshoots[too_long.bound.cell]
+    return
+  }
+
+  expect not (is_explicit and overshoots.has(true))
+  (expected, crossed) = sketch.run(method)
+  for cell, balance in balances {
+    found = study.frames[0].temperature(cell)
+    expect if balance.letter == '.' { found.is_nan() } else { found.is_near(expected[cell], 1e-10) }
+  }
+
+  expect (study.watches[0].crossing?.seconds else -1.0).is_near(crossed else -1.0, 1e-9)
+  ledger = study.ledger
+  expect ledger.imbalance().abs() <= 1e-12 * (ledger.added() + ledger.lost() + 1.0)
+}
+
+test "without heaters, no cell gets hotter or colder than everything around the plate" (
+  seed: u32,
+  is_explicit: Bool,
+) {
+  sketch = Sketch {
+    ..random_sketch(seed),
+    powers: [],
+    edges: [:held(90.0), :air(5.0, 9.0), :held(5.0), :insulated],
+  }
+
+  design = Design.read(sketch.text(if is_explicit { "explicit" } else { "implicit" }))
+  study = Study.run(design) catch too_long {
+    Study.run(Design { ..design, step: too_long.bound.longest })
+  }
+
+  for cell in design.plate.solid_cells() {
+    expect 5.0 - 1e-12 <= study.frames[0].temperature(cell) <= 90.0 + 1e-12
+  }
+}
+
+test "an insulated plate stores exactly what its timetable gives" (seed: u32) {
+  sketch = Sketch { ..random_sketch(seed), edges: [] }
+  var joules = 0.0
+  for tenth in 0..sketch.until {
+    if sketch.powers.last_where(power => power.0 <= tenth) is some((_, watts)) {
+      joules += 2.5 * watts / 10.0
+    }
+  }
+
+  ledger = Study.run(Design.read(sketch.text("implicit"))).ledger
+  expect ledger.added().is_near(joules, 1e-10) and ledger.stored().is_near(joules, 1e-10)
+}
