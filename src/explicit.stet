@@ -1,7 +1,7 @@
 // The explicit method (forward Euler): heat flows as the temperatures at the start of a step say.
 import ./grid { Cell }
 import ./nanos { Interval, Nanos }
-import ./network { Link, Network }
+import ./network { Network }
 
 // The longest explicit step that a cell can take. In a longer one it would give away more heat than
 // it has over its neighbors, and end up colder than all of them.
@@ -43,44 +43,14 @@ pub fn refusal(network: Network, step: Interval) -> StepBound? {
   if step > tightest.longest { tightest } else { none }
 }
 
-// `heating` is the watts that heaters put into each cell.
-pub fn advance(network: Network, edit rises: [F64], heating: [F64], seconds: F64) {
-  var inflows = copy heating
-  for link in network.links {
-    transfer(edit inflows, link, link.conductance * (rises[link.first] - rises[link.second]))
-  }
-
-  for contact in network.contacts { inflows[contact.cell] += contact.inflow(rises) }
+// `heating` is the watts that heaters put into each cell. Returns the watts that came in at each
+// contact.
+pub fn advance(network: Network, edit rises: [F64], heating: [F64], seconds: F64) -> List<F64> {
+  edge_flows = network.contacts.map(contact => contact.inflow(rises))
+  inflows = network.inflows(rises, heating)
   for node in network.nodes {
     rises[node.cell] += inflows[node.cell] * seconds / node.capacity
   }
-}
 
-fn transfer(edit inflows: [F64], link: Link, watts: F64) {
-  spec before = old inflows
-  spec first = link.first
-  spec second = link.second
-
-  // What one cell loses, its neighbor gains, and no other cell is touched.
-  claim if first != second {
-    identical(inflows[first], before[first] - watts)
-      and identical(inflows[second], before[second] + watts)
-  }
-
-  claim every cell in 0..inflows.size {
-    cell == first or cell == second or identical(inflows[cell], before[cell])
-  }
-
-  // So no heat is made or lost, beyond rounding.
-  spec scale = before[first].abs() + before[second].abs() + watts.abs()
-  claim if first != second
-      and before[first].abs() <= 1e50
-      and before[second].abs() <= 1e50
-      and watts.abs() <= 1e50 {
-    ((inflows[first] + inflows[second]) - (before[first] + before[second])).abs()
-      <= 1e-15 * scale + 1e-30
-  }
-
-  inflows[link.first] -= watts
-  inflows[link.second] += watts
+  edge_flows
 }

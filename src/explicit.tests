@@ -30,6 +30,7 @@ test "the textbook bound, a quarter of the width squared, isn't refused by round
 
 test "a step moves heat down the slope, in from a heater and out by an edge" {
   var rises = [8.0, 0.0, 4.0]
-  advance(Network.of(unit_plate("edge right held 20", "AAA")), edit rises, [2.0, 0.0, 0.0], 0.25)
-  expect rises == [6.5, 3.0, 1.0]
+  edge_flows =
+    advance(Network.of(unit_plate("edge right held 20", "AAA")), edit rises, [2.0, 0.0, 0.0], 0.25)
+  expect rises == [6.5, 3.0, 1.0] and edge_flows == [-8.0]
 }

@@ -1,7 +1,7 @@
 // The implicit method (backward Euler): heat flows as the temperatures at the end of a step say.
 // However long the step, it doesn't overshoot or ring.
 import ./grid { Cell }
-import ./network { Network }
+import ./network { Contact, Network }
 import ./plate { Plate }
 import ./solver { Solver }
 
@@ -15,18 +15,21 @@ pub fn Stepper.new(plate: Plate, network: Network) -> Stepper {
   Stepper { solver: Solver.new(order, network.links) }
 }
 
-// `heating` is the watts that heaters put into each cell.
+// `heating` is the watts that heaters put into each cell. Returns the watts that came in at each
+// contact.
 pub fn Stepper.advance(
   edit self,
   network: Network,
   edit rises: [F64],
   heating: [F64],
   seconds: F64,
-) {
+) -> List<F64> {
   if @factored_seconds != seconds {
     @solver.factor(grounds(network, seconds))
     @factored_seconds = seconds
   }
+
+  before = copy rises
 
   // Each rise becomes its cell's source, which the solver turns into the new rise.
   for node in network.nodes {
@@ -38,6 +41,26 @@ pub fn Stepper.advance(
   }
 
   @solver.solve(edit rises)
+  if not network.contacts.any(contact => has_lost_digits(contact, rises)) {
+    return network.contacts.map(contact => contact.inflow(rises))
+  }
+
+  // Solving again for the watts left unbalanced recovers what was rounded off each rise.
+  var remainders = network.inflows(rises, heating)
+  for node in network.nodes {
+    remainders[node.cell] -= node.capacity / seconds * (rises[node.cell] - before[node.cell])
+  }
+
+  @solver.solve(edit remainders)
+  network.contacts.map(
+    contact => contact.inflow(rises) - contact.conductance * remainders[contact.cell]
+  )
+}
+
+// When a cell is almost at its edge's temperature, their difference is largely rounding, which a
+// long step would multiply into a visible amount of energy.
+fn has_lost_digits(contact: Contact, rises: [F64]) -> Bool {
+  (contact.outside_rise - rises[contact.cell]).abs() < 1e-5 * contact.outside_rise.abs()
 }
 
 // What ties each cell to a temperature that's already known: its own last one, and its edges'.

@@ -110,3 +110,43 @@ fn half_resistance(plate: Plate, cell: Cell, side: Side) -> F64 {
 
 // The watts that come in through this face, which are negative if heat is leaving.
 pub fn Contact.inflow(self, rises: [F64]) -> F64 { @conductance * (@outside_rise - rises[@cell]) }
+
+// The watts that flow into each cell at these temperatures, from its heater, neighbors and edges.
+pub fn Network.inflows(self, rises: [F64], heating: [F64]) -> List<F64> {
+  var inflows = copy heating
+  for link in @links {
+    transfer(edit inflows, link, link.conductance * (rises[link.first] - rises[link.second]))
+  }
+
+  for contact in @contacts { inflows[contact.cell] += contact.inflow(rises) }
+  inflows
+}
+
+fn transfer(edit inflows: [F64], link: Link, watts: F64) {
+  spec before = old inflows
+  spec first = link.first
+  spec second = link.second
+
+  // What one cell loses, its neighbor gains, and no other cell is touched.
+  claim if first != second {
+    identical(inflows[first], before[first] - watts)
+      and identical(inflows[second], before[second] + watts)
+  }
+
+  claim every cell in 0..inflows.size {
+    cell == first or cell == second or identical(inflows[cell], before[cell])
+  }
+
+  // So no heat is made or lost, beyond rounding.
+  spec scale = before[first].abs() + before[second].abs() + watts.abs()
+  claim if first != second
+      and before[first].abs() <= 1e50
+      and before[second].abs() <= 1e50
+      and watts.abs() <= 1e50 {
+    ((inflows[first] + inflows[second]) - (before[first] + before[second])).abs()
+      <= 1e-15 * scale + 1e-30
+  }
+
+  inflows[link.first] -= watts
+  inflows[link.second] += watts
+}

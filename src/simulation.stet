@@ -59,19 +59,12 @@ pub fn Simulation.step(edit self) {
   @switch_heaters()
   end = @design.timetable.step_end(@now(), @design.step, @design.until)
   seconds = nanos.seconds(end - @now())
-
-  // Energy is counted at the temperatures that the method takes its flows from.
-  match edit @stepper {
-    :explicit => {
-      @count_energy(seconds)
-      explicit.advance(@network, edit @latest.after.rises, @heating, seconds)
-    }
-    :implicit(stepper) => {
-      stepper.advance(@network, edit @latest.after.rises, @heating, seconds)
-      @count_energy(seconds)
-    }
+  edge_flows = match edit @stepper {
+    :explicit => explicit.advance(@network, edit @latest.after.rises, @heating, seconds)
+    :implicit(stepper) => stepper.advance(@network, edit @latest.after.rises, @heating, seconds)
   }
 
+  @count_energy(edge_flows, seconds)
   @latest.after.time = end
 }
 
@@ -83,11 +76,10 @@ fn Simulation.switch_heaters(edit self) {
   }
 }
 
-// Counts what the heaters give, and what crosses the edges at the present temperatures.
-fn Simulation.count_energy(edit self, seconds: F64) {
+fn Simulation.count_energy(edit self, edge_flows: [F64], seconds: F64) {
   for zone, watts in @powers { @from_heaters[zone] += watts * seconds }
-  for contact in @network.contacts {
-    joules = contact.inflow(@latest.after.rises) * seconds
+  for at, contact in @network.contacts {
+    joules = edge_flows[at] * seconds
     side = Int(contact.side)
     if joules > 0.0 { @from_edges[side] += joules } else { @to_edges[side] -= joules }
   }

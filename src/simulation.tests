@@ -48,3 +48,11 @@ test "one enormous implicit step reaches the steady state, and doesn't overshoot
   (frame, _) = finish(:implicit, "edge left held 100; step 1e9; until 1e9", "AB BA")
   expect 99.99999 < frame.temperature(each(0..4)) <= 100.0
 }
+
+test "the ledger balances when a step leaves cells within rounding of their edge" {
+  foil = "material F foil conductivity 400 density 0.003 specific-heat 0.07"
+  (_, ledger) = finish(:implicit, "{foil}; edge left held 99.9; step 1e8; until 1e9", "FFF F.F")
+  joules = 5.0 * 0.003 * 0.07 * 79.9
+  expect ledger.stored().is_near(joules, 1e-14)
+  expect ledger.added().is_near(joules, 1e-14) and ledger.lost() <= 1e-14
+}
