@@ -25,6 +25,7 @@ start 20
 material C copper conductivity 400 density 8960 specific-heat 385
 heater H chip of C
 power H 5 at 0
+method explicit
 step 0.1
 until 60
 map
