@@ -15,3 +15,23 @@
 4. Each overheated region lists every cell in it exactly once.
 5. No crossing of a limit is missed, and the one reported is the first.
 6. A heater gives the energy that its timetable says, however the steps fall.
+
+## Other rules
+- A cell allows an explicit step of up to its heat capacity over the sum of its faces' conductances,
+  edges included. The refusal names the cell that allows least, and rounds its bound down.
+- A step is cut short at a heater's switch and at the end. Probes, heat maps and crossings are
+  interpolated within a step, so asking for them never changes the run.
+- A cell is over a limit when it's more than a millionth of a degree above it. One that starts over
+  it crosses at time 0.
+- An exact tie between cells goes to the first in reading order. Between mirror-image cells, rounding
+  may decide.
+- A region is made of a limit's own cells that share faces. Regions are listed for the end of the
+  step that crossed the limit, and for the first time that the most cells were over it.
+- `limit ... in A` doesn't cover a heater made of A, unless its letter is given too.
+- A heater's cells share its power equally. A power can't be negative, or for a heater that isn't on
+  the map. A switch after the end has no effect, but a heat map after the end is refused.
+- Heat that comes in at an edge counts as added, and heat that goes out as lost. Stored energy is
+  counted from the starting temperature, so it can be negative.
+- Each heat map has its own scale, from its coolest cell to its hottest. Cutouts are blank.
+- Times are whole nanoseconds, up to 1e9 s. Sizes and properties are from 1e-12 to 1e12, and
+  temperatures and powers at most 1e12. Anything else is refused, with its line number.
