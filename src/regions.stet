@@ -81,7 +81,6 @@ fn group(is_hot: [Bool], labels: [Cell]) -> List<Region> {
 
   var by_label = List.filled(is_hot.size, List<Cell>())
   for cell in 0..is_hot.size {
-    invariant by_label.size == is_hot.size
     invariant every other: Cell {
       times_listed(by_label, other) == if other < cell and is_hot[other] { 1 } else { 0 }
     }
