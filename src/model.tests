@@ -2,6 +2,9 @@
 // what physics forbids.
 import random
 import ./design { Design }
+import ./grid { Cell, Grid }
+import ./limits { Watch }
+import ./regions
 import ./study { Study }
 
 // Times are in tenths of a second.
@@ -13,12 +16,17 @@ type Sketch {
   powers: List<(Int, F64)>,  // H's, in order of time. J always gives 1.5 times as much.
   step: Int,
   until: Int,
+  limits: List<Ceiling>,
 }
+
+// A limit, for the cells that are drawn with these letters. With none, it's for the whole plate.
+type Ceiling { temperature: F64, letters: Text }
 
 type Boundary = insulated | held(F64) | air(F64, F64)
 
 const start = 20.0
 const thickness = 0.5
+const nanos_per_tenth = 100_000_000
 const sides: List<Text> = ["left", "right", "top", "bottom"]
 const directions = [(0, -1), (0, 1), (-1, 0), (1, 0)]
 
@@ -36,6 +44,7 @@ fn random_sketch(seed: u32) -> Sketch {
   var letters = List.filled_by(rows * columns, _ => "AABBHJ.."[rng.below(8)])
   (letters[0], letters[1]) = ('H', 'J')
   rng.shuffle(edit letters)
+  solids = letters.filter(letter => letter != '.')
   Sketch {
     map: letters.chunks(columns).map(row => row.utf8_lossy()),
     width: 0.5 + rng.float(),
@@ -48,6 +57,10 @@ fn random_sketch(seed: u32) -> Sketch {
     powers: List.filled_by(rng.below(4), at => (at * 10 + rng.below(10), 50.0 * F64(rng.below(3)))),
     step: 1 + rng.below(5),
     until: 1 + rng.below(40),
+    limits: List.filled_by(rng.below(4), _ => Ceiling {
+      temperature: 15.0 + 40.0 * rng.float(),
+      letters: List.filled_by(rng.below(4), _ => solids[rng.below(solids.size)]).utf8_lossy(),
+    }) + [Ceiling { temperature: 35.0, letters: "" }],
   }
 }
 
@@ -64,7 +77,6 @@ fn Sketch.text(self, method: Str) -> Text {
     method {method}
     step {@step}e-1
     until {@until}e-1
-    limit glue 35
 
     """
   for side, edge in @edges {
@@ -77,6 +89,11 @@ fn Sketch.text(self, method: Str) -> Text {
 
   for (time, watts) in @powers.reversed() {
     text.add("power H {watts} at {time}e-1\npower J {1.5 * watts} at {time}e-1\n")
+  }
+
+  for at, ceiling in @limits {
+    scope = if ceiling.letters.is_empty() { "" } else { "in {ceiling.letters}" }
+    text.add("limit limit{at} {ceiling.temperature} {scope}\n")
   }
 
   text + "map\n" + @map.join("\n")
@@ -158,32 +175,61 @@ fn backward(balances: [Balance], now: [F64], seconds: F64) -> List<F64> {
   List.filled_by(now.size, cell => rows[cell][now.size] / rows[cell][cell])
 }
 
-// The last temperatures, and when any cell first passed 35 degrees by a millionth.
-fn Sketch.run(self, method: Str) -> (List<F64>, F64?) {
-  var now = List.filled(@map.size * @map[0].size, start), time = 0, crossings = List<F64>()
+type Snapshot { time: Int, temperatures: List<F64> }
+
+// The plate at time 0, and at the end of each step.
+fn Sketch.run(self, method: Str) -> List<Snapshot> {
+  var now = List.filled(@map.size * @map[0].size, start), time = 0
+  var history: List<Snapshot> = [Snapshot { time, temperatures: now }]
   while time < @until {
     var end = time + 1
     while end < min(time + @step, @until) and @powers.all(power => power.0 != end) { end += 1 }
     seconds = F64(end - time) / 10.0
     balances = @balances(time)
-    next = if method == "explicit" {
+    now = if method == "explicit" {
       forward(balances, now, seconds)
     } else {
       backward(balances, now, seconds)
     }
 
-    for cell in 0..now.size {
-      if now[cell] <= 35.000001 < next[cell] {
-        crossings.push(
-          F64(time) / 10.0 + seconds * (35.000001 - now[cell]) / (next[cell] - now[cell])
-        )
-      }
-    }
-
-    (now, time) = (next, end)
+    time = end
+    history.push(Snapshot { time, temperatures: now })
   }
 
-  (now, crossings.min())
+  history
+}
+
+fn Sketch.cells_under(self, ceiling: Ceiling) -> List<Cell> {
+  letters = @map.join("")
+  List.filled_by(letters.size, cell => Cell(cell)).filter(cell => {
+    letters[cell] != '.'
+      and (ceiling.letters.is_empty() or ceiling.letters.bytes.has(letters[cell]))
+  })
+}
+
+// When a cell first passed a temperature, in seconds.
+fn passing_time(history: [Snapshot], cell: Int, temperature: F64) -> F64? {
+  at = try history.find_where(snapshot => snapshot.temperatures[cell] > temperature)
+  if at == 0 { return 0.0 }
+  (under, over) = (history[at - 1], history[at])
+  (short, excess) = (temperature - under.temperatures[cell], over.temperatures[cell] - temperature)
+  (F64(under.time) * excess + F64(over.time) * short) / (excess + short) / 10.0
+}
+
+// Adds one cell at a time, and merges it with the groups that it touches.
+fn Sketch.groups(self, cells: [Cell]) -> List<List<Cell>> {
+  columns = @map[0].size
+  var groups = List<List<Cell>>()
+  for cell in cells {
+    touched = groups.filter(group => group.any(other => {
+      (other / columns - cell / columns).abs() + (other % columns - cell % columns).abs() == 1
+    }))
+
+    groups.retain(group => not touched.has(group))
+    groups.push((touched.flat_map(group => group) + [cell]).sorted())
+  }
+
+  groups.sorted()
 }
 
 test "a run agrees with the model, or is refused for a cell that would overshoot" (
@@ -204,15 +250,68 @@ test "a run agrees with the model, or is refused for a cell that would overshoot
   }
 
   expect not (is_explicit and overshoots.has(true))
-  (expected, crossed) = sketch.run(method)
+  history = sketch.run(method)
+  expected = history[history.size - 1].temperatures
+  expect study.steps == history.size - 1
   for cell, balance in balances {
     found = study.frames[0].temperature(cell)
     expect if balance.letter == '.' { found.is_nan() } else { found.is_near(expected[cell], 1e-10) }
   }
 
-  expect (study.watches[0].crossing?.seconds else -1.0).is_near(crossed else -1.0, 1e-9)
+  expect study.watches.size == sketch.limits.size
+  for at, ceiling in sketch.limits {
+    sketch.check_crossing(history, ceiling, study.watches[at])
+    sketch.check_peak(history, ceiling, study.watches[at])
+    sketch.check_regions(history, ceiling, study.watches[at])
+  }
+
   ledger = study.ledger
   expect ledger.imbalance().abs() <= 1e-12 * (ledger.added() + ledger.lost() + 1.0)
+}
+
+// Rounding may decide between mirror-image cells, so any cell that's as early as the first will do.
+fn Sketch.check_crossing(self, history: [Snapshot], ceiling: Ceiling, watch: Watch) {
+  (cells, threshold) = (@cells_under(ceiling), ceiling.temperature + 1e-6)
+  first = cells.filter_map(cell => passing_time(history, cell, threshold)).min() else {
+    expect watch.crossing is none
+    return
+  }
+
+  crossing = watch.crossing else panic("a crossing was missed")
+  expect crossing.seconds.is_near(first, 1e-9) and cells.has(crossing.cell)
+  expect passing_time(history, crossing.cell, threshold) is some(own) and own.is_near(first, 1e-9)
+  if first == 0.0 { expect crossing.cell == cells[0] }
+}
+
+fn Sketch.check_peak(self, history: [Snapshot], ceiling: Ceiling, watch: Watch) {
+  (cells, peak) = (@cells_under(ceiling), watch.peak)
+  expect cells.has(peak.cell)
+  expect history.any(snapshot => {
+    snapshot.time * nanos_per_tenth == peak.time
+      and snapshot.temperatures[peak.cell].is_near(peak.temperature, 1e-10)
+  })
+
+  for snapshot in history {
+    expect cells.all(cell => snapshot.temperatures[cell] <= peak.temperature + 1e-10)
+  }
+}
+
+fn Sketch.check_regions(self, history: [Snapshot], ceiling: Ceiling, watch: Watch) {
+  (cells, threshold) = (@cells_under(ceiling), ceiling.temperature + 1e-6)
+  over = history.map(snapshot => cells.filter(cell => snapshot.temperatures[cell] > threshold))
+  first = over.find_where(hot => not hot.is_empty()) else {
+    expect watch.widest is none
+    return
+  }
+
+  widest = over.find_where(hot => over.all(other => other.size <= hot.size))
+    else panic("one of them is the largest")
+  for (at, found) in [(first, watch.crossing?.overheating), (widest, watch.widest)] {
+    overheating = found else panic("the regions are missing")
+    expect overheating.time == history[at].time * nanos_per_tenth
+    listed = regions.find(Grid { rows: @map.size, columns: @map[0].size }, overheating.is_over)
+    expect listed == @groups(over[at])
+  }
 }
 
 test "without heaters, no cell gets hotter or colder than everything around the plate" (
