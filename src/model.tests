@@ -2,12 +2,15 @@
 // what physics forbids.
 import random
 import ./design { Design }
+import ./explicit { StepBound }
+import ./frame { Frame }
 import ./grid { Cell, Grid }
+import ./ledger { Ledger }
 import ./limits { Watch }
 import ./regions
-import ./study { Study }
+import ./study { Sample, Study }
 
-// Times are in tenths of a second.
+// Times are in tenths of a second, except that the plate can be looked at in any hundredth.
 type Sketch {
   map: List<Text>,
   width: F64,
@@ -17,6 +20,9 @@ type Sketch {
   step: Int,
   until: Int,
   limits: List<Ceiling>,
+  probes: List<Cell>,
+  sample_every: Int,
+  heat_map_at: Int,  // There's another at the end.
 }
 
 // A limit, for the cells that are drawn with these letters. With none, it's for the whole plate.
@@ -44,7 +50,8 @@ fn random_sketch(seed: u32) -> Sketch {
   var letters = List.filled_by(rows * columns, _ => "AABBHJ.."[rng.below(8)])
   (letters[0], letters[1]) = ('H', 'J')
   rng.shuffle(edit letters)
-  solids = letters.filter(letter => letter != '.')
+  solids = List.filled_by(letters.size, cell => Cell(cell)).filter(cell => letters[cell] != '.')
+  until = 1 + rng.below(40)
   Sketch {
     map: letters.chunks(columns).map(row => row.utf8_lossy()),
     width: 0.5 + rng.float(),
@@ -56,11 +63,16 @@ fn random_sketch(seed: u32) -> Sketch {
     }),
     powers: List.filled_by(rng.below(4), at => (at * 10 + rng.below(10), 50.0 * F64(rng.below(3)))),
     step: 1 + rng.below(5),
-    until: 1 + rng.below(40),
+    until,
     limits: List.filled_by(rng.below(4), _ => Ceiling {
       temperature: 15.0 + 40.0 * rng.float(),
-      letters: List.filled_by(rng.below(4), _ => solids[rng.below(solids.size)]).utf8_lossy(),
+      letters: List
+        .filled_by(rng.below(4), _ => letters[solids[rng.below(solids.size)]])
+        .utf8_lossy(),
     }) + [Ceiling { temperature: 35.0, letters: "" }],
+    probes: List.filled_by(rng.below(4), _ => solids[rng.below(solids.size)]),
+    sample_every: 1 + rng.below(70),
+    heat_map_at: rng.below(10 * until),
   }
 }
 
@@ -77,6 +89,9 @@ fn Sketch.text(self, method: Str) -> Text {
     method {method}
     step {@step}e-1
     until {@until}e-1
+    sample every {@sample_every}e-2
+    heatmap at {@until}e-1
+    heatmap at {@heat_map_at}e-2
 
     """
   for side, edge in @edges {
@@ -96,11 +111,25 @@ fn Sketch.text(self, method: Str) -> Text {
     text.add("limit limit{at} {ceiling.temperature} {scope}\n")
   }
 
+  for at, cell in @probes {
+    text.add("probe probe{at} r{cell / @map[0].size + 1}c{cell % @map[0].size + 1}\n")
+  }
+
   text + "map\n" + @map.join("\n")
 }
 
 // A cell's heat balance: capacity * dT/dt == supply + the sum of weights[other] * T[other].
-type Balance { letter: u8, capacity: F64, supply: F64 = 0.0, weights: List<F64> }
+// `heating` and `openings` are the parts of it that the ledger lists.
+type Balance {
+  letter: u8,
+  capacity: F64,
+  supply: F64 = 0.0,
+  weights: List<F64>,
+  heating: F64 = 0.0,
+  openings: List<Opening> = [],
+}
+
+type Opening { side: Int, weight: F64, outside: F64 }
 
 fn Sketch.balance(self, cell: Int, time: Int) -> Balance {
   letters = @map.join("")
@@ -111,7 +140,8 @@ fn Sketch.balance(self, cell: Int, time: Int) -> Balance {
 
   if letter is 'H' | 'J' and @powers.last_where(power => power.0 <= time) is some((_, watts)) {
     total = if letter == 'J' { 1.5 * watts } else { watts }
-    balance.supply = total / F64(letters.bytes.count(other => other == letter))
+    balance.heating = total / F64(letters.bytes.count(other => other == letter))
+    balance.supply = balance.heating
   }
 
   for side, (down, across) in directions {
@@ -136,6 +166,7 @@ fn Sketch.balance(self, cell: Int, time: Int) -> Balance {
         :air(temperature, film) => (temperature, area / (0.5 * length / own + 1.0 / film))
       }
 
+      balance.openings.push(Opening { side, weight, outside })
       balance.supply += weight * outside
       balance.weights[cell] -= weight
     }
@@ -199,6 +230,42 @@ fn Sketch.run(self, method: Str) -> List<Snapshot> {
   history
 }
 
+fn temperature_at(history: [Snapshot], cell: Int, hundredths: Int) -> F64 {
+  before = history.last_where(snapshot => 10 * snapshot.time <= hundredths) else panic("too early")
+  after = history.first_where(snapshot => 10 * snapshot.time > hundredths)
+    else return before.temperatures[cell]
+  (since, left) = (F64(hundredths - 10 * before.time), F64(10 * after.time - hundredths))
+  (before.temperatures[cell] * left + after.temperatures[cell] * since) / (since + left)
+}
+
+fn Sketch.ledger(self, history: [Snapshot], is_explicit: Bool) -> Ledger {
+  zeros = List.filled(4, 0.0)
+  var ledger = Ledger {
+    from_heaters: zeros,
+    from_edges: [0.0; 4],
+    in_zones: zeros,
+    to_edges: [0.0; 4],
+  }
+
+  for at in 1..history.size {
+    (before, after) = (history[at - 1], history[at])
+    seconds = F64(after.time - before.time) / 10.0
+    for cell, balance in @balances(before.time) {
+      zone = "ABHJ".find(balance.letter) else continue
+      (was, now) = (before.temperatures[cell], after.temperatures[cell])
+      ledger.from_heaters[zone] += balance.heating * seconds
+      ledger.in_zones[zone] += balance.capacity * (now - was)
+      for opening in balance.openings {
+        joules = opening.weight * (opening.outside - if is_explicit { was } else { now }) * seconds
+        ledger.from_edges[opening.side] += max(joules, 0.0)
+        ledger.to_edges[opening.side] += max(-joules, 0.0)
+      }
+    }
+  }
+
+  ledger
+}
+
 fn Sketch.cells_under(self, ceiling: Ceiling) -> List<Cell> {
   letters = @map.join("")
   List.filled_by(letters.size, cell => Cell(cell)).filter(cell => {
@@ -246,18 +313,15 @@ test "a run agrees with the model, or is refused for a cell that would overshoot
   design = Design.read(sketch.text(method))
   study = Study.run(design) catch too_long {
     expect is_explicit and overshoots[too_long.bound.cell]
+    check_bound(balances, too_long.bound)
     return
   }
 
   expect not (is_explicit and overshoots.has(true))
   history = sketch.run(method)
-  expected = history[history.size - 1].temperatures
   expect study.steps == history.size - 1
-  for cell, balance in balances {
-    found = study.frames[0].temperature(cell)
-    expect if balance.letter == '.' { found.is_nan() } else { found.is_near(expected[cell], 1e-10) }
-  }
-
+  sketch.check_heat_maps(history, study.frames)
+  sketch.check_probes(history, study.samples)
   expect study.watches.size == sketch.limits.size
   for at, ceiling in sketch.limits {
     sketch.check_crossing(history, ceiling, study.watches[at])
@@ -266,7 +330,52 @@ test "a run agrees with the model, or is refused for a cell that would overshoot
   }
 
   ledger = study.ledger
+  check_ledger(ledger, sketch.ledger(history, is_explicit))
   expect ledger.imbalance().abs() <= 1e-12 * (ledger.added() + ledger.lost() + 1.0)
+}
+
+fn check_bound(balances: [Balance], bound: StepBound) {
+  allowed = List.filled_by(balances.size, cell => {
+    balances[cell].capacity / balances[cell].weights[cell].abs()
+  })
+
+  expect allowed.all(seconds => allowed[bound.cell] <= seconds + 1e-9)
+  expect -0.001 < allowed[bound.cell] * 1e9 - F64(bound.longest) < 1.0
+}
+
+fn Sketch.check_heat_maps(self, history: [Snapshot], frames: [Frame]) {
+  expect frames.size == 2
+  for at, hundredths in [@heat_map_at, 10 * @until] {
+    expect frames[at].time * 10 == hundredths * nanos_per_tenth
+    for cell, letter in @map.join("").bytes {
+      (found, expected) = (frames[at].temperature(cell), temperature_at(history, cell, hundredths))
+      expect if letter == '.' { found.is_nan() } else { found.is_near(expected, 1e-10) }
+    }
+  }
+}
+
+fn Sketch.check_probes(self, history: [Snapshot], samples: [Sample]) {
+  times = List.filled_by(10 * @until + 1, time => time).filter(time => {
+    not @probes.is_empty() and (time % @sample_every == 0 or time == 10 * @until)
+  })
+
+  expect samples.size == times.size
+  for at, sample in samples {
+    expect sample.time * 10 == times[at] * nanos_per_tenth
+    expect sample.temperatures.size == @probes.size
+    for probe, cell in @probes {
+      expect sample.temperatures[probe].is_near(temperature_at(history, cell, times[at]), 1e-10)
+    }
+  }
+}
+
+fn check_ledger(found: Ledger, expected: Ledger) {
+  for at in 0..4 {
+    expect found.from_heaters[at].is_near(expected.from_heaters[at], 1e-9)
+    expect found.from_edges[at].is_near(expected.from_edges[at], 1e-9)
+    expect found.in_zones[at].is_near(expected.in_zones[at], 1e-9)
+    expect found.to_edges[at].is_near(expected.to_edges[at], 1e-9)
+  }
 }
 
 // Rounding may decide between mirror-image cells, so any cell that's as early as the first will do.
@@ -330,7 +439,9 @@ test "without heaters, no cell gets hotter or colder than everything around the 
   }
 
   for cell in design.plate.solid_cells() {
-    expect 5.0 - 1e-12 <= study.frames[0].temperature(cell) <= 90.0 + 1e-12
+    for frame in study.frames {
+      expect 5.0 - 1e-12 <= frame.temperature(cell) <= 90.0 + 1e-12
+    }
   }
 }
 
