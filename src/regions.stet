@@ -22,6 +22,18 @@ pub fn find(grid: Grid, is_hot: [Bool]) -> List<Region> {
     }
   }
 
+  // A region is in one piece: any cut that divides it goes between two hot cells that touch.
+  claim every region in result { not region.is_empty() }
+  claim every sides: List<Bool> {
+    if keeps_joins(grid, is_hot, sides) {
+      every region in result {
+        every cell in region {
+          every other in region { sides.get(cell) == sides.get(other) }
+        }
+      }
+    }
+  }
+
   group(is_hot, labels_of(grid, is_hot))
 }
 
@@ -35,6 +47,15 @@ spec fn are_joined(grid: Grid, is_hot: [Bool], cell: Int, next: Int) -> Bool {
   (is_beside or is_below) and is_hot.get(cell) == true and is_hot.get(next) == true
 }
 
+// `sides` cuts the map in two, and each pair of hot cells that touch is on the same side.
+spec fn keeps_joins(grid: Grid, is_hot: [Bool], sides: [Bool]) -> Bool {
+  every cell in 0..is_hot.size {
+    every next in 0..is_hot.size {
+      if are_joined(grid, is_hot, cell, next) { sides.get(cell) == sides.get(next) }
+    }
+  }
+}
+
 // Labels each cell with the first cell of its region.
 fn labels_of(grid: Grid, is_hot: [Bool]) -> List<Cell> {
   require is_hot.size == grid.cell_count()
@@ -46,6 +67,12 @@ fn labels_of(grid: Grid, is_hot: [Bool]) -> List<Cell> {
     }
   }
 
+  claim every sides: List<Bool> {
+    if keeps_joins(grid, is_hot, sides) {
+      every cell, label in result { sides.get(cell) == sides.get(label) }
+    }
+  }
+
   var sets = UnionFind.new()
   for cell in 0..is_hot.size {
     invariant every done in 0..cell {
@@ -53,6 +80,12 @@ fn labels_of(grid: Grid, is_hot: [Bool]) -> List<Cell> {
         if are_joined(grid, is_hot, done, next) {
           sets.smallest_in_set(done) == sets.smallest_in_set(next)
         }
+      }
+    }
+
+    invariant every sides: List<Bool> {
+      if keeps_joins(grid, is_hot, sides) {
+        every other in 0..is_hot.size { sides.get(other) == sides.get(sets.smallest_in_set(other)) }
       }
     }
 
@@ -79,6 +112,13 @@ fn group(is_hot: [Bool], labels: [Cell]) -> List<Region> {
     }
   }
 
+  claim every region in result { not region.is_empty() }
+  claim every region in result {
+    every cell in region {
+      cell < labels.size and every other in region { labels.get(cell) == labels.get(other) }
+    }
+  }
+
   var by_label = List.filled(is_hot.size, List<Cell>())
   for cell in 0..is_hot.size {
     invariant every other: Cell {
@@ -89,6 +129,10 @@ fn group(is_hot: [Bool], labels: [Cell]) -> List<Region> {
       every other in 0..is_hot.size {
         region.has(other) == (other < cell and is_hot[other] and labels[other] == label)
       }
+    }
+
+    invariant every label, region in by_label {
+      every other in region { other < cell and labels[other] == label }
     }
 
     if is_hot[cell] { by_label[labels[cell]].push(cell) }
