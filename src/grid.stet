@@ -21,6 +21,10 @@ pub fn Grid.is_on(self, side: Side, cell: Cell) -> Bool {
   }
 }
 
+pub spec fn Grid.are_neighbors(self, a: Cell, b: Cell) -> Bool {
+  (a / @columns - b / @columns).abs() + (a % @columns - b % @columns).abs() == 1
+}
+
 // Looking right and down from every cell finds each pair of neighbors once.
 pub fn Grid.right_of(self, cell: Cell) -> Cell? {
   if @is_on(:right, cell) { none } else { cell + 1 }
@@ -28,6 +32,13 @@ pub fn Grid.right_of(self, cell: Cell) -> Cell? {
 
 pub fn Grid.below(self, cell: Cell) -> Cell? {
   if @is_on(:bottom, cell) { none } else { cell + @columns }
+}
+
+pub proof fn neighbors_are_right_or_below(grid: Grid, a: Cell, b: Cell) {
+  require max(a, b) < grid.rows * grid.columns <= 1 << 56
+
+  claim (a < b and grid.are_neighbors(a, b)) == (grid.right_of(a) == b or grid.below(a) == b)
+  claim not (grid.right_of(a) == b and grid.below(a) == b)
 }
 
 // The name that people see, such as r3c12 for row 3, column 12. Both count from 1.

@@ -25,13 +25,63 @@ pub spec fn Network.avoids_cutouts(self, plate: Plate) -> Bool {
     and (every contact in @contacts { plate.is_solid(contact.cell) })
 }
 
+// They're in reading order, so no cell has two.
+pub spec fn are_in_order(nodes: [Node]) -> Bool {
+  every later in 0..nodes.size {
+    every earlier in 0..later { nodes[earlier].cell < nodes[later].cell }
+  }
+}
+
+// How many links join two cells, in either direction.
+spec fn links_between(links: [Link], a: Cell, b: Cell) -> Int {
+  links.count(
+    link => (link.first == a and link.second == b) or (link.first == b and link.second == a)
+  )
+}
+
+spec fn contacts_between(contacts: [Contact], cell: Cell, side: Side) -> Int {
+  contacts.count(contact => contact.cell == cell and contact.side == side)
+}
+
+spec fn one_if(condition: Bool) -> Int {
+  if condition { 1 } else { 0 }
+}
+
+spec fn share_a_face(plate: Plate, a: Cell, b: Cell) -> Bool {
+  plate.is_solid(a) and plate.is_solid(b) and plate.grid.are_neighbors(a, b)
+}
+
+spec fn is_exposed(plate: Plate, cell: Cell, side: Side) -> Bool {
+  plate.is_solid(cell) and plate.grid.is_on(side, cell) and plate.edge(side) is not :insulated
+}
+
 pub fn Network.of(plate: Plate) -> Network {
   claim result.avoids_cutouts(plate)
+  claim result.cell_count == plate.cells.size
   claim every cell in 0..plate.cells.size {
     if plate.is_solid(cell) {
       any node in result.nodes { node.cell == cell }
     }
   }
+
+  claim are_in_order(result.nodes)
+
+  // Each pair of solid neighbors has exactly one link, and no other cells have any.
+  claim every a: Cell {
+    every b: Cell {
+      links_between(result.links, a, b) == one_if(share_a_face(plate, a, b))
+    }
+  }
+
+  // The same goes for a solid cell and an edge that's held or cooled.
+  claim every cell: Cell {
+    every side: Side {
+      contacts_between(result.contacts, cell, side) == one_if(is_exposed(plate, cell, side))
+    }
+  }
+
+  // Every link conducts, from hot to cold.
+  claim every link in result.links { link.conductance > 0.0 }
 
   Network {
     cell_count: plate.cells.size,
@@ -42,6 +92,8 @@ pub fn Network.of(plate: Plate) -> Network {
 }
 
 fn nodes_of(plate: Plate) -> List<Node> {
+  claim every node in result { plate.is_solid(node.cell) }
+
   volume = plate.cell_width * plate.cell_height * plate.thickness
   var nodes = List<Node>()
   for cell, content in plate.cells {
@@ -54,8 +106,28 @@ fn nodes_of(plate: Plate) -> List<Node> {
 }
 
 fn links_of(plate: Plate) -> List<Link> {
+  claim every link in result { plate.is_solid(link.first) and plate.is_solid(link.second) }
+  claim every a: Cell {
+    every b: Cell {
+      links_between(result, a, b) == one_if(share_a_face(plate, a, b))
+    }
+  }
+
   var links = List<Link>()
   for cell in 0..plate.cells.size {
+    invariant every a: Cell {
+      every b: Cell {
+        links_between(links, a, b) == one_if(min(a, b) < cell and share_a_face(plate, a, b))
+      }
+    }
+
+    prove every other in 0..plate.cells.size {
+      (cell < other and plate.grid.are_neighbors(cell, other))
+        == (plate.grid.right_of(cell) == other or plate.grid.below(cell) == other)
+    } by {
+      grid.neighbors_are_right_or_below(plate.grid, cell, other)
+    }
+
     if link_across(plate, cell, :right, plate.grid.right_of(cell)) is some(link) {
       links.push(link)
     }
@@ -68,6 +140,8 @@ fn links_of(plate: Plate) -> List<Link> {
 
 // Heat goes through half of each cell in turn, so their resistances add.
 fn link_across(plate: Plate, first: Cell, side: Side, neighbor: Cell?) -> Link? {
+  claim if result is some(link) { link.conductance > 0.0 }
+
   second = try neighbor
   if not plate.is_solid(first) or not plate.is_solid(second) { return none }
   resistance = half_resistance(plate, first, side) + half_resistance(plate, second, side)
@@ -75,9 +149,31 @@ fn link_across(plate: Plate, first: Cell, side: Side, neighbor: Cell?) -> Link? 
 }
 
 fn contacts_of(plate: Plate) -> List<Contact> {
+  claim every contact in result { plate.is_solid(contact.cell) }
+  claim every cell: Cell {
+    every side: Side {
+      contacts_between(result, cell, side) == one_if(is_exposed(plate, cell, side))
+    }
+  }
+
   var contacts = List<Contact>()
   for cell in 0..plate.cells.size {
-    for side in Side.all {
+    invariant every other: Cell {
+      every edge: Side {
+        contacts_between(contacts, other, edge)
+          == one_if(other < cell and is_exposed(plate, other, edge))
+      }
+    }
+
+    for at, side in Side.all {
+      invariant every other: Cell {
+        every edge: Side {
+          is_done = other < cell or (other == cell and Int(edge) < at)
+          contacts_between(contacts, other, edge)
+            == one_if(is_done and is_exposed(plate, other, edge))
+        }
+      }
+
       if contact_at(plate, cell, side) is some(contact) { contacts.push(contact) }
     }
   }
@@ -103,6 +199,8 @@ fn face_area(plate: Plate, side: Side) -> F64 {
 
 // The resistance from the center of a solid cell to one of its faces, in K/W.
 fn half_resistance(plate: Plate, cell: Cell, side: Side) -> F64 {
+  claim 1e-50 <= result <= 1e50
+
   zone = plate.zone_at(cell) else panic("a cutout has no faces")
   length = if side is :left | :right { plate.cell_width } else { plate.cell_height }
   length / 2.0 / (zone.material.conductivity * face_area(plate, side))

@@ -30,7 +30,7 @@ pub data Plate {
   cells: List<ZoneId?>,  // A cutout has no zone.
   edges: [Edge; 4],      // in the order of `Side.all`
   start: Celsius,        // every cell's temperature at time 0
-}
+} where cells.size == grid.rows * grid.columns
 
 pub fn Plate.is_solid(self, cell: Cell) -> Bool { cell < @cells.size and @cells[cell] is not none }
 pub fn Plate.zone_at(self, cell: Cell) -> read Zone? { @zones[try @cells[cell]] }
