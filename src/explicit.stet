@@ -1,7 +1,7 @@
 // The explicit method (forward Euler): heat flows as the temperatures at the start of a step say.
 import ./grid { Cell }
 import ./nanos { Interval, Nanos }
-import ./network { Network }
+import ./network { Network, Node, are_in_order }
 
 // The longest explicit step that a cell can take. In a longer one it would give away more heat than
 // it has over its neighbors, and end up colder than all of them.
@@ -43,12 +43,41 @@ pub fn refusal(network: Network, step: Interval) -> StepBound? {
   if step > tightest.longest { tightest } else { none }
 }
 
+spec fn next_rise(network: Network, node: Node, rises: [F64], heating: [F64], seconds: F64) -> F64 {
+  require node.cell < rises.size, node.cell < heating.size
+
+  watts = network.inflow_at(rises, node.cell, heating[node.cell])
+  rises[node.cell] + watts * seconds / node.capacity
+}
+
 // `heating` is the watts that heaters put into each cell. Returns the watts that came in at each
 // contact.
 pub fn advance(network: Network, edit rises: [F64], heating: [F64], seconds: F64) -> List<F64> {
+  proved require are_in_order(network.nodes), heating.size == rises.size
+
+  // Each solid cell stores the heat that crosses its faces, and each face is crossed once.
+  claim every node in network.nodes {
+    node.cell < rises.size
+      and identical(rises[node.cell], next_rise(network, node, old rises, heating, seconds))
+  }
+
+  // The ledger is told of the same watts that the cells got from their edges.
+  claim result.size == network.contacts.size
+  claim every at, contact in network.contacts { identical(result[at], contact.inflow(old rises)) }
+
   edge_flows = network.contacts.map(contact => contact.inflow(rises))
   inflows = network.inflows(rises, heating)
-  for node in network.nodes {
+  for at, node in network.nodes {
+    invariant every done in network.nodes[..at] {
+      done.cell < rises.size
+        and identical(rises[done.cell], next_rise(network, done, old rises, heating, seconds))
+    }
+
+    invariant every cell in 0..rises.size {
+      identical(rises[cell], (old rises)[cell])
+        or any done in 0..at { network.nodes[done].cell == cell }
+    }
+
     rises[node.cell] += inflows[node.cell] * seconds / node.capacity
   }
 

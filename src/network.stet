@@ -10,7 +10,7 @@ import ./plate { Plate, ZoneId }
 pub data Node { cell: Cell, zone: ZoneId, capacity: F64 }
 
 // The face between two solid cells. Conductances are in W/K.
-pub data Link { first: Cell, second: Cell, conductance: F64 }
+pub data Link { first: Cell, second: Cell, conductance: F64 } where first != second
 
 // The face between a solid cell and an edge that's held or cooled.
 pub data Contact { cell: Cell, side: Side, conductance: F64, outside_rise: F64 }
@@ -209,14 +209,57 @@ fn half_resistance(plate: Plate, cell: Cell, side: Side) -> F64 {
 // The watts that come in through this face, which are negative if heat is leaving.
 pub fn Contact.inflow(self, rises: [F64]) -> F64 { @conductance * (@outside_rise - rises[@cell]) }
 
+// The watts that flow into one cell: its heating, and one term for each of its links and contacts.
+pub spec fn Network.inflow_at(self, rises: [F64], cell: Cell, heating: F64) -> F64 {
+  plus_contacts(plus_links(heating, @links, rises, cell), @contacts, rises, cell)
+}
+
+// The very same watts leave one end of a link and enter the other.
+spec fn plus_links(watts: F64, links: [Link], rises: [F64], cell: Cell) -> F64 {
+  link = links.last() else return watts
+  others = plus_links(watts, links[..links.size - 1], rises, cell)
+  flow = link.conductance * (rise_at(rises, link.first) - rise_at(rises, link.second))
+  if cell == link.first {
+    others - flow
+  } else if cell == link.second {
+    others + flow
+  } else {
+    others
+  }
+}
+
+spec fn plus_contacts(watts: F64, contacts: [Contact], rises: [F64], cell: Cell) -> F64 {
+  contact = contacts.last() else return watts
+  others = plus_contacts(watts, contacts[..contacts.size - 1], rises, cell)
+  flow = contact.conductance * (contact.outside_rise - rise_at(rises, cell))
+  if cell == contact.cell { others + flow } else { others }
+}
+
+spec fn rise_at(rises: [F64], cell: Cell) -> F64 { rises.get(cell) else F64.nan() }
+
 // The watts that flow into each cell at these temperatures, from its heater, neighbors and edges.
 pub fn Network.inflows(self, rises: [F64], heating: [F64]) -> List<F64> {
+  claim result.size == heating.size
+  claim every cell, watts in heating { identical(result[cell], @inflow_at(rises, cell, watts)) }
+
   var inflows = copy heating
-  for link in @links {
+  for at, link in @links {
+    invariant every cell, watts in heating {
+      identical(inflows[cell], plus_links(watts, @links[..at], rises, cell))
+    }
+
     transfer(edit inflows, link, link.conductance * (rises[link.first] - rises[link.second]))
   }
 
-  for contact in @contacts { inflows[contact.cell] += contact.inflow(rises) }
+  spec conducted = inflows
+  for at, contact in @contacts {
+    invariant every cell, watts in conducted {
+      identical(inflows[cell], plus_contacts(watts, @contacts[..at], rises, cell))
+    }
+
+    inflows[contact.cell] += contact.inflow(rises)
+  }
+
   inflows
 }
 
@@ -226,21 +269,15 @@ fn transfer(edit inflows: [F64], link: Link, watts: F64) {
   spec second = link.second
 
   // What one cell loses, its neighbor gains, and no other cell is touched.
-  claim if first != second {
-    identical(inflows[first], before[first] - watts)
-      and identical(inflows[second], before[second] + watts)
-  }
-
+  claim identical(inflows[first], before[first] - watts)
+  claim identical(inflows[second], before[second] + watts)
   claim every cell in 0..inflows.size {
     cell == first or cell == second or identical(inflows[cell], before[cell])
   }
 
   // So no heat is made or lost, beyond rounding.
   spec scale = before[first].abs() + before[second].abs() + watts.abs()
-  claim if first != second
-      and before[first].abs() <= 1e50
-      and before[second].abs() <= 1e50
-      and watts.abs() <= 1e50 {
+  claim if before[first].abs() <= 1e50 and before[second].abs() <= 1e50 and watts.abs() <= 1e50 {
     ((inflows[first] + inflows[second]) - (before[first] + before[second])).abs()
       <= 1e-15 * scale + 1e-30
   }

@@ -5,7 +5,7 @@ import ./frame { Frame, Step }
 import ./implicit
 import ./ledger { Ledger }
 import ./nanos { Nanos }
-import ./network { Network }
+import ./network { Network, are_in_order }
 
 pub data StepTooLong { bound: StepBound }
 
@@ -22,12 +22,18 @@ pub type Simulation {
   from_edges: [F64; 4] = [0.0; 4],
   to_edges: [F64; 4] = [0.0; 4],
 }
+  claim are_in_order(@network.nodes)
+  claim @heating.size == @latest.after.rises.size == @design.plate.cells.size
+  // A run steps the network that it began with.
+  claim every method { identical(@network, old @network) }
 
 pub fn Simulation.new(design: Design) -> Simulation {
   // A run is refused exactly when its step is explicit and too long for a cell.
   claim fails
     == (design.method is :explicit
       and explicit.refusal(Network.of(design.plate), design.step) is not none)
+
+  claim if succeeds { identical(result.network, Network.of(design.plate)) }
 
   network = Network.of(design.plate)
   stepper: Stepper = match design.method {
