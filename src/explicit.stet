@@ -61,6 +61,10 @@ pub fn advance(network: Network, edit rises: [F64], heating: [F64], seconds: F64
       and identical(rises[node.cell], next_rise(network, node, old rises, heating, seconds))
   }
 
+  claim every cell in 0..rises.size {
+    network.has_node(cell) or identical(rises[cell], (old rises)[cell])
+  }
+
   // The ledger is told of the same watts that the cells got from their edges.
   claim result.size == network.contacts.size
   claim every at, contact in network.contacts { identical(result[at], contact.inflow(old rises)) }

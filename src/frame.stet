@@ -7,7 +7,14 @@ import ./plate { Plate }
 // result that it leaked into.
 pub data Frame { time: Nanos, start: F64, rises: List<F64> }
 
+pub spec fn Frame.has_empty_cutouts(self, plate: Plate) -> Bool {
+  @rises.size == plate.cells.size
+    and every cell, rise in @rises { plate.is_solid(cell) or rise.is_nan() }
+}
+
 pub fn Frame.first(plate: Plate) -> Frame {
+  claim result.has_empty_cutouts(plate)
+
   rises = plate.cells.map(zone => if zone is none { F64.nan() } else { 0.0 })
   Frame { time: 0, start: plate.start, rises }
 }

@@ -8,7 +8,13 @@ import ./solver { Solver }
 // Factoring costs much more than solving, so it's only done again when the step's length changes.
 pub type Stepper { solver: Solver, factored_seconds: F64? = none }
 
+pub spec fn Stepper.solves_for(self, cell: Cell) -> Bool { @solver.has(cell) }
+
 pub fn Stepper.new(plate: Plate, network: Network) -> Stepper {
+  claim every cell: Cell {
+    if result.solves_for(cell) { plate.is_solid(cell) }
+  }
+
   var order = List<Cell>()
   whole = Block { top: 0, left: 0, bottom: plate.grid.rows, right: plate.grid.columns }
   dissect(plate, whole, edit order)
@@ -24,6 +30,14 @@ pub fn Stepper.advance(
   heating: [F64],
   seconds: F64,
 ) -> List<F64> {
+  claim every cell: Cell { @solves_for(cell) == (old self).solves_for(cell) }
+  claim every cell in 0..rises.size {
+    @solves_for(cell)
+      or network.has_node(cell)
+      or network.contacts.any(contact => contact.cell == cell)
+      or identical(rises[cell], (old rises)[cell])
+  }
+
   if @factored_seconds != seconds {
     @solver.factor(grounds(network, seconds))
     @factored_seconds = seconds
@@ -77,6 +91,8 @@ type Block { top: Size, left: Size, bottom: Size, right: Size }
 // Nested dissection: lists each half of a block, and then the line between them. Eliminating one
 // half joins nothing to the other, so n cells take about n log n memory, whatever the map's shape.
 fn dissect(plate: Plate, block: Block, edit order: List<Cell>) {
+  claim every cell in order { (old order).has(cell) or plate.is_solid(cell) }
+
   (height, width) = (block.bottom - block.top, block.right - block.left)
   if height == 0 or width == 0 { return }
 

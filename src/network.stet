@@ -32,6 +32,10 @@ pub spec fn are_in_order(nodes: [Node]) -> Bool {
   }
 }
 
+pub spec fn Network.has_node(self, cell: Cell) -> Bool {
+  any node in @nodes { node.cell == cell }
+}
+
 // How many links join two cells, in either direction.
 spec fn links_between(links: [Link], a: Cell, b: Cell) -> Int {
   links.count(

@@ -2,6 +2,7 @@
 import ./design { Design }
 import ./explicit { StepBound }
 import ./frame { Frame, Step }
+import ./grid { Cell }
 import ./implicit
 import ./ledger { Ledger }
 import ./nanos { Nanos }
@@ -24,6 +25,15 @@ pub type Simulation {
 }
   claim are_in_order(@network.nodes)
   claim @heating.size == @latest.after.rises.size == @design.plate.cells.size
+  // By either method, no cutout ever gets a temperature, or any of a heater's power.
+  claim @latest.after.has_empty_cutouts(@design.plate)
+  claim every cell, watts in @heating { @design.plate.is_solid(cell) or watts == 0.0 }
+  claim @network.avoids_cutouts(@design.plate)
+  claim if @stepper is :implicit(stepper) {
+    every cell: Cell {
+      if stepper.solves_for(cell) { @design.plate.is_solid(cell) }
+    }
+  }
   // A run steps the network that it began with.
   claim every method { identical(@network, old @network) }
 

@@ -25,8 +25,14 @@ type Star {
 
 pub type Solver { stars: List<Star> }
 
+pub spec fn Solver.has(self, cell: Cell) -> Bool {
+  any star in @stars { star.cell == cell }
+}
+
 // `order` has each of the network's cells once. Any order gives the same answer, within rounding.
 pub fn Solver.new(order: [Cell], links: [Link]) -> Solver {
+  claim every cell: Cell { result.has(cell) == order.has(cell) }
+
   var ranks = Map<Cell, Rank>()
   for rank, cell in order { ranks[cell] = u32(rank) }
 
@@ -44,6 +50,8 @@ pub fn Solver.new(order: [Cell], links: [Link]) -> Solver {
 // Eliminating a cell joins all of its neighbors to each other. It's enough to pass them to the
 // first of them, which passes them on in its own turn.
 fn find_neighbors(edit stars: [Star]) {
+  claim every rank, star in stars { star.cell == (old stars)[rank].cell }
+
   for rank in 0..stars.size {
     var neighbors = stars[rank].neighbors + stars[rank].links.map(link => link.0)
     neighbors.sort()
@@ -59,6 +67,9 @@ type Donor { rank: Rank, position: u32 }
 
 // Prepares to solve with these grounds, which are by cell and have to be positive.
 pub fn Solver.factor(edit self, grounds: [F64]) {
+  claim @stars.size == old @stars.size
+  claim every rank, star in @stars { star.cell == (old @stars)[rank].cell }
+
   var donors = List.filled(@stars.size, List<Donor>())
   var conductances = List.filled(@stars.size, 0.0)  // from the present cell to each later one
   for rank in 0..@stars.size {
@@ -98,6 +109,8 @@ fn Star.share_links(self, position: Size, edit conductances: [F64]) {
 // Replaces each cell's source with its x, for the grounds that were last factored. Cells that
 // aren't in the network are left alone.
 pub fn Solver.solve(self, edit values: [F64]) {
+  claim every cell in 0..values.size { @has(cell) or identical(values[cell], (old values)[cell]) }
+
   var by_rank = @stars.map(star => values[star.cell])
   for rank, star in @stars {
     source = by_rank[rank]
