@@ -18,14 +18,12 @@ fn Limit.threshold(self) -> F64 {
 
 fn Limit.is_over(self, frame: Frame, cell: Cell) -> Bool { frame.temperature(cell) > @threshold() }
 
-// When a cell went over the limit, given that it's over by the end of the step.
-fn Limit.crossing_seconds(self, step: Step, cell: Cell) -> F64 {
-  began = nanos.seconds(step.before.time)
-  if @is_over(step.before, cell) { return began }
+// How far through the step a cell went over the limit, given that it's over by the end.
+fn Limit.crossing_part(self, step: Step, cell: Cell) -> F64 {
+  if @is_over(step.before, cell) { return 0.0 }
 
   (before, after) = (step.before.temperature(cell), step.after.temperature(cell))
-  part = (@threshold() - before) / (after - before)
-  began + part * nanos.seconds(step.length())
+  (@threshold() - before) / (after - before)
 }
 
 // Which cells of the map were over a limit at one time.
@@ -57,9 +55,10 @@ fn Limit.first_crossing(self, step: Step) -> Crossing? {
   }
 
   over = @cells.filter(cell => @is_over(step.after, cell))
-  first = try over.min_by(cell => @crossing_seconds(step, cell))
+  first = try over.min_by(cell => @crossing_part(step, cell))
   Crossing {
-    seconds: @crossing_seconds(step, first),
+    seconds: nanos.seconds(step.before.time)
+      + @crossing_part(step, first) * nanos.seconds(step.length()),
     cell: first,
     step_length: step.length(),
     overheating: @overheating(step.after),

@@ -35,3 +35,9 @@ test "a plate that settles at its limit never crosses it" {
   statements = "edge left held 99.9; edge top held 99.9; step 0.1; until 900; limit glue 99.9"
   expect study(statements, "ABA AAB").watches[0].crossing is none
 }
+
+test "the first cell over is named, even in a short step late in a long run" {
+  powers = "heater J two of A; power H 1e8 at 9e8; power J 1.02e8 at 9e8"
+  watch = study("{powers}; step 1e9; until 900000000.000001; limit glue 30", "H.J").watches[0]
+  expect watch.crossing?.cell == 2
+}
