@@ -23,6 +23,8 @@
   interpolated within a step, so asking for them never changes the run.
 - A cell is over a limit when it's more than a millionth of a degree above it. One that starts over
   it crosses at time 0.
+- A crossing's time is rounded to the third digit of its step's length, or to a second if that's
+  finer, but never out of that step.
 - An exact tie between cells goes to the first in reading order. Between mirror-image cells, rounding
   may decide.
 - A region is made of a limit's own cells that share faces. Regions are listed for the end of the

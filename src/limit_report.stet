@@ -2,6 +2,7 @@
 import ./grid { Grid }
 import ./limits { Crossing, Overheating, Watch }
 import ./nanos
+import ./picos
 import ./plate { Plate }
 import ./regions
 
@@ -26,8 +27,7 @@ pub fn of(plate: Plate, watch: Watch) -> Text {
 
 // The time is interpolated, so it's given only as far as the third digit of its step's length.
 fn crossing_time(crossing: Crossing) -> Text {
-  first_place = "{nanos.per_second}".size - "{crossing.step_length}".size
-  crossing.seconds.to_fixed(max(first_place + 2, 0)).without_trailing_zeros()
+  picos.text(picos.rounded_in_step(crossing.moment, crossing.step_start, crossing.overheating.time))
 }
 
 fn list_regions(grid: Grid, when: Str, overheating: Overheating) -> Text {

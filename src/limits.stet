@@ -2,6 +2,7 @@
 import ./frame { Frame, Step }
 import ./grid { Cell }
 import ./nanos { Nanos }
+import ./picos { Picos }
 import ./plate { Celsius }
 
 // `cells` are those that the limit applies to, in reading order.
@@ -40,8 +41,8 @@ fn Limit.overheating(self, frame: Frame) -> Overheating {
   Overheating { time: frame.time, count: is_over.count(over => over), is_over }
 }
 
-// `seconds` falls inside a step, and `overheating` is how things stood when that step ended.
-pub data Crossing { seconds: F64, cell: Cell, step_length: Nanos, overheating: Overheating }
+// `moment` falls inside a step, and `overheating` is how things stood when that step ended.
+pub data Crossing { moment: Picos, cell: Cell, step_start: Nanos, overheating: Overheating }
 
 fn Limit.first_crossing(self, step: Step) -> Crossing? {
   claim (result is none) == every cell in @cells { not @is_over(step.after, cell) }
@@ -57,10 +58,9 @@ fn Limit.first_crossing(self, step: Step) -> Crossing? {
   over = @cells.filter(cell => @is_over(step.after, cell))
   first = try over.min_by(cell => @crossing_part(step, cell))
   Crossing {
-    seconds: nanos.seconds(step.before.time)
-      + @crossing_part(step, first) * nanos.seconds(step.length()),
+    moment: picos.part_way(step.before.time, step.length(), @crossing_part(step, first)),
     cell: first,
-    step_length: step.length(),
+    step_start: step.before.time,
     overheating: @overheating(step.after),
   }
 }

@@ -17,7 +17,7 @@ fn watch(history: List<List<F64>>) -> Watch {
 test "the first cell over is named, though another ends the step hotter" {
   crossing = watch([[0.0, 0.0, 0.0], [0.0, 49.0, 0.0], [100.0, 53.0, 9.0]]).crossing
     else panic("it's crossed")
-  expect crossing.cell == 1 and crossing.seconds.is_near(1.25, 1e-6)
+  expect crossing.cell == 1 and (F64(crossing.moment) / 1e12).is_near(1.25, 1e-6)
   expect crossing.overheating.is_over == [true, true, false]
 }
 
@@ -39,5 +39,5 @@ test "reaching a limit isn't crossing it, and other cells don't count" {
 }
 
 test "a cell that starts over the limit crosses it at time 0" {
-  expect watch([[0.0, 0.0, 51.0], [0.0, 0.0, 0.0]]).crossing?.seconds == 0.0
+  expect watch([[0.0, 0.0, 51.0], [0.0, 0.0, 0.0]]).crossing?.moment == 0
 }

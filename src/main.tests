@@ -113,3 +113,16 @@ test "a late, short pulse is timed finely, and each of its regions is listed" wi
     expect run_command("-", input: input).stdout.contains(expected)
   })
 }
+
+test "a crossing isn't printed as before its heater came on, or after the run ended"
+    with scenarios {
+  (statements, seconds) = each(
+    ("power H 1000 at 0.4; step 100; until 200; limit glue 30", "0.4"),
+    ("power H 1 at 0; step 200; until 100.7; limit glue 120.6", "100.7"),
+    ("power H 1e8 at 9e8; step 1e9; until 900000000.0000001; limit glue 29", "900000000.00000009"),
+  )
+  input = unit_text("{statements}; method implicit", "H")
+  with_tool(() => {
+    expect run_command("-", input: input).stdout.contains("first crossed at {seconds} s in r1c1")
+  })
+}

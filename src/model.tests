@@ -387,7 +387,7 @@ fn Sketch.check_crossing(self, history: [Snapshot], ceiling: Ceiling, watch: Wat
   }
 
   crossing = watch.crossing else panic("a crossing was missed")
-  expect crossing.seconds.is_near(first, 1e-9) and cells.has(crossing.cell)
+  expect (F64(crossing.moment) / 1e12).is_near(first, 1e-9) and cells.has(crossing.cell)
   expect passing_time(history, crossing.cell, threshold) is some(own) and own.is_near(first, 1e-9)
   if first == 0.0 { expect crossing.cell == cells[0] }
 }

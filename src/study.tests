@@ -23,12 +23,12 @@ test "heat maps come in order, once for each time" {
 test "a pulse far shorter than a step still crosses a limit" {
   pulse = "power H 1e7 at 0.3; power H 0 at 0.30001"
   watch = study("{pulse}; step 0.5; until 9; limit glue 110", "AHA").watches[0]
-  expect watch.crossing is some(crossing) and crossing.seconds.is_near(0.300009, 1e-9)
+  expect watch.crossing is some(crossing) and (F64(crossing.moment) / 1e12).is_near(0.300009, 1e-9)
 }
 
 test "a plate that starts too hot crosses at once, even if the first step cools it" {
   watch = study("edge left held -200; step 0.5; until 1; limit ice 0", "A").watches[0]
-  expect watch.crossing?.seconds == 0.0 and watch.peak.temperature == 20.0
+  expect watch.crossing?.moment == 0 and watch.peak.temperature == 20.0
 }
 
 test "a plate that settles at its limit never crosses it" {
