@@ -25,6 +25,8 @@ pub fn Frame.temperature(self, cell: Cell) -> F64 { @start + @rises[cell] }
 // asking for a time inside a step doesn't alter the run.
 pub data Step { before: Frame, after: Frame }
 
+pub spec fn Step.has(self, cell: Cell) -> Bool { cell < min(@before.rises.size, @after.rises.size) }
+
 pub fn Step.length(self) -> Nanos { @after.time - @before.time }
 pub fn Step.temperature(self, cell: Cell, time: Nanos) -> F64 { @after.start + @rise(cell, time) }
 

@@ -21,6 +21,15 @@ fn Limit.is_over(self, frame: Frame, cell: Cell) -> Bool { frame.temperature(cel
 
 // How far through the step a cell went over the limit, given that it's over by the end.
 fn Limit.crossing_part(self, step: Step, cell: Cell) -> F64 {
+  spec from = step.before.temperature(cell)
+  spec to = step.after.temperature(cell)
+
+  // Changing steadily, the cell is at the limit at that moment, within rounding.
+  claim if from > @threshold() { result == 0.0 }
+  claim if -1e50 <= from <= @threshold() < to <= 1e50 and to - from >= 1e-9 {
+    (result * (to - from) - (@threshold() - from)).abs() <= 1e-15 * (to - from)
+  }
+
   if @is_over(step.before, cell) { return 0.0 }
 
   (before, after) = (step.before.temperature(cell), step.after.temperature(cell))
@@ -30,11 +39,16 @@ fn Limit.crossing_part(self, step: Step, cell: Cell) -> F64 {
 // Which cells of the map were over a limit at one time.
 pub data Overheating { time: Nanos, is_over: List<Bool>, count: Size }
 
+spec fn Limit.is_overheating_in(self, frame: Frame, overheating: Overheating) -> Bool {
+  overheating.time == frame.time
+    and overheating.is_over.size == frame.rises.size
+    and every cell, is_over in overheating.is_over {
+      is_over == (@cells.has(cell) and @is_over(frame, cell))
+    }
+}
+
 fn Limit.overheating(self, frame: Frame) -> Overheating {
-  claim result.is_over.size == frame.rises.size
-  claim every cell, is_over in result.is_over {
-    is_over == (@cells.has(cell) and @is_over(frame, cell))
-  }
+  claim @is_overheating_in(frame, result)
 
   var is_over = List.filled(frame.rises.size, false)
   for cell in @cells { is_over[cell] = @is_over(frame, cell) }
@@ -44,11 +58,31 @@ fn Limit.overheating(self, frame: Frame) -> Overheating {
 // `moment` falls inside a step, and `overheating` is how things stood when that step ended.
 pub data Crossing { moment: Picos, cell: Cell, step_start: Nanos, overheating: Overheating }
 
+// The crossing's cell ends the step over the limit, and none of the others got there sooner.
+spec fn Limit.names_first_cell(self, step: Step, crossing: Crossing) -> Bool {
+  @cells.has(crossing.cell)
+    and step.has(crossing.cell)
+    and @is_over(step.after, crossing.cell)
+    and every cell in @cells {
+      if step.has(cell) and @is_over(step.after, cell) {
+        not (@crossing_part(step, cell) < @crossing_part(step, crossing.cell))
+      }
+    }
+}
+
+// Its moment is that cell's own, and lies inside the step.
+spec fn Limit.is_first_in(self, step: Step, crossing: Crossing) -> Bool {
+  @names_first_cell(step, crossing)
+    and crossing.step_start == step.before.time
+    and picos.of(step.before.time) <= crossing.moment <= picos.of(step.after.time)
+    and crossing.moment
+      == picos.part_way(step.before.time, step.length(), @crossing_part(step, crossing.cell))
+    and @is_overheating_in(step.after, crossing.overheating)
+}
+
 fn Limit.first_crossing(self, step: Step) -> Crossing? {
   claim (result is none) == every cell in @cells { not @is_over(step.after, cell) }
-  claim if result is some(crossing) {
-    @cells.has(crossing.cell) and @is_over(step.after, crossing.cell)
-  }
+  claim if result is some(crossing) { @is_first_in(step, crossing) }
 
   // However hot or cold the limit, a cell that's a hundredth of a degree over isn't passed as safe.
   claim if result is none {
