@@ -27,6 +27,14 @@ pub data Step { before: Frame, after: Frame }
 
 pub spec fn Step.has(self, cell: Cell) -> Bool { cell < min(@before.rises.size, @after.rises.size) }
 
+// The first step stands still at `first`, and each of the others goes on from the one before it.
+pub spec fn follow_on(first: Frame, steps: [Step]) -> Bool {
+  steps.size > 0
+    and identical(steps[0].before, first)
+    and identical(steps[0].after, first)
+    and every at in 1..steps.size { identical(steps[at].before, steps[at - 1].after) }
+}
+
 pub fn Step.length(self) -> Nanos { @after.time - @before.time }
 pub fn Step.temperature(self, cell: Cell, time: Nanos) -> F64 { @after.start + @rise(cell, time) }
 

@@ -99,6 +99,29 @@ fn Limit.first_crossing(self, step: Step) -> Crossing? {
   }
 }
 
+spec fn Limit.holds_in(self, frame: Frame) -> Bool {
+  every cell in @cells { cell < frame.rises.size and not @is_over(frame, cell) }
+}
+
+// Either the limit holds after every step, or the crossing is from the first one that broke it.
+pub spec fn Limit.is_first_of(self, steps: [Step], crossing: Crossing?) -> Bool {
+  if crossing is some(first) {
+    any at in 0..steps.size {
+      @is_first_in(steps[at], first) and every earlier in 0..at { @holds_in(steps[earlier].after) }
+    }
+  } else {
+    every step in steps { @holds_in(step.after) }
+  }
+}
+
+spec fn Limit.never_exceeds(self, steps: [Step], temperature: F64) -> Bool {
+  every step in steps {
+    every cell in @cells {
+      cell < step.after.rises.size and not (step.after.temperature(cell) > temperature)
+    }
+  }
+}
+
 pub data Peak { time: Nanos, cell: Cell, temperature: F64 }
 
 pub type Watch {
@@ -106,7 +129,13 @@ pub type Watch {
   pub readonly peak: Peak,
   pub readonly crossing: Crossing? = none,
   pub readonly widest: Overheating? = none,  // the first time that the most cells were over
+  pub readonly seen: ProofOnly<List<Step>> = proof_only([]),
 }
+  claim @limit.is_first_of(@seen, @crossing)
+  claim @limit.never_exceeds(@seen, @peak.temperature)
+  claim if @widest is some(widest) {
+    any step in @seen { @limit.is_overheating_in(step.after, widest) }
+  }
 
 pub fn Watch.new(take limit: Limit, start: Celsius) -> Watch {
   Watch { peak: Peak { time: 0, cell: limit.cells[0], temperature: start }, limit }
@@ -120,6 +149,8 @@ pub fn Watch.observe(edit self, step: Step) {
 
   claim if (old @crossing) is not none { identical(@crossing, old @crossing) }
 
+  claim identical(@seen, old @seen + [step]) and identical(@limit, old @limit)
+
   var count = 0
   for cell in @limit.cells {
     temperature = step.after.temperature(cell)
@@ -129,4 +160,5 @@ pub fn Watch.observe(edit self, step: Step) {
 
   if count > 0 and @crossing is none { @crossing = @limit.first_crossing(step) }
   if count > (@widest?.count else 0) { @widest = @limit.overheating(step.after) }
+  @seen = proof_only(@seen + [step])
 }

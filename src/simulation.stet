@@ -13,7 +13,7 @@ pub data StepTooLong { bound: StepBound }
 type Stepper = explicit | implicit(implicit.Stepper)
 
 pub type Simulation {
-  design: read Design,
+  pub readonly design: read Design,
   network: Network,
   stepper: Stepper,
   pub readonly latest: Step,  // At first, this begins and ends at time 0.
@@ -34,8 +34,10 @@ pub type Simulation {
       if stepper.solves_for(cell) { @design.plate.is_solid(cell) }
     }
   }
-  // A run steps the network that it began with.
-  claim every method { identical(@network, old @network) }
+  // A run keeps the design and the network that it began with.
+  claim every method {
+    identical(@design, old @design) and identical(@network, old @network)
+  }
 
 pub fn Simulation.new(design: Design) -> Simulation {
   // A run is refused exactly when its step is explicit and too long for a cell.
@@ -44,6 +46,12 @@ pub fn Simulation.new(design: Design) -> Simulation {
       and explicit.refusal(Network.of(design.plate), design.step) is not none)
 
   claim if succeeds { identical(result.network, Network.of(design.plate)) }
+
+  claim if succeeds {
+    identical(result.design, design)
+      and identical(result.latest.before, Frame.first(design.plate))
+      and identical(result.latest.after, Frame.first(design.plate))
+  }
 
   network = Network.of(design.plate)
   stepper: Stepper = match design.method {
@@ -70,6 +78,9 @@ pub fn Simulation.is_finished(self) -> Bool { @now() >= @design.until }
 
 pub fn Simulation.step(edit self) {
   require not @is_finished()
+
+  claim identical(@latest.before, old @latest.after)
+  claim @now() == @design.timetable.step_end((old self).now(), @design.step, @design.until)
 
   @latest.before = @latest.after
   @switch_heaters()

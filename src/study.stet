@@ -2,7 +2,7 @@
 import ./design { Design }
 import ./frame { Frame, Step }
 import ./ledger { Ledger }
-import ./limits { Watch }
+import ./limits { Limit, Watch }
 import ./nanos { Nanos }
 import ./simulation { Simulation }
 
@@ -15,23 +15,76 @@ pub data Study {
   frames: List<Frame>,
   watches: List<Watch>,
   ledger: Ledger,
+  history: ProofOnly<List<Step>>,  // time 0, and then every step
 }
 
 pub fn Study.run(design: Design) -> Study {
+  // The history is the whole run: it has one entry for each step taken, and no gap.
+  claim if succeeds {
+    frame.follow_on(Frame.first(design.plate), result.history)
+      and result.history.last()?.after.time == design.until
+      and result.history.size == result.steps + 1
+  }
+
+  claim if succeeds { Simulation.step.calls.size == result.steps }
+
+  // Each limit is checked against all of it, so no crossing is missed, and the first is reported.
+  claim if succeeds { have_seen(result.watches, design.limits, result.history) }
+  claim if succeeds {
+    every at, limit in design.limits {
+      limit.is_first_of(result.history, result.watches[at].crossing)
+    }
+  }
+
   var simulation = Simulation.new(design), steps = 0
   var samples = List<Sample>(), frames = List<Frame>()
   var watches = design.limits.map(limit => Watch.new(limit, design.plate.start))
+  spec var history = List<Step>()
   loop {
+    invariant identical(simulation.design, design) and simulation.now() <= design.until
+    invariant history.size == steps and Simulation.step.calls.size == steps
+    invariant frame.follow_on(Frame.first(design.plate), history + [simulation.latest])
+    invariant have_seen(watches, design.limits, history)
+
     add_samples(edit samples, design, simulation.latest)
     add_frames(edit frames, design, simulation.latest)
-    for edit watch in watches { watch.observe(simulation.latest) }
+    check_limits(edit watches, simulation.latest)
+    spec history = history + [simulation.latest]
     if simulation.is_finished() { break }
 
     simulation.step()
     steps += 1
   }
 
-  Study { steps, samples, frames, watches, ledger: simulation.ledger() }
+  Study {
+    steps,
+    samples,
+    frames,
+    watches,
+    ledger: simulation.ledger(),
+    history: proof_only(history),
+  }
+}
+
+spec fn have_seen(watches: [Watch], limits: [Limit], steps: [Step]) -> Bool {
+  watches.size == limits.size and every at, watch in watches {
+    identical(watch.limit, limits[at]) and identical(watch.seen, steps)
+  }
+}
+
+fn check_limits(edit watches: [Watch], step: Step) {
+  claim every at, watch in watches { has_also_seen(watch, (old watches)[at], step) }
+
+  for at in 0..watches.size {
+    invariant every done in 0..at { has_also_seen(watches[done], (old watches)[done], step) }
+    invariant every rest in at..watches.size { identical(watches[rest], (old watches)[rest]) }
+
+    watches[at].observe(step)
+  }
+}
+
+spec fn has_also_seen(watch: Watch, before: Watch, step: Step) -> Bool {
+  identical(watch.limit, before.limit) and identical(watch.seen, before.seen + [step])
 }
 
 fn add_samples(edit samples: List<Sample>, design: Design, step: Step) {
