@@ -43,6 +43,21 @@ pub fn refusal(network: Network, step: Interval) -> StepBound? {
   if step > tightest.longest { tightest } else { none }
 }
 
+// Each solid cell stores the heat that crosses its faces, and each face is crossed once.
+pub spec fn is_step(
+  network: Network,
+  before: [F64],
+  after: [F64],
+  heating: [F64],
+  seconds: F64,
+) -> Bool {
+  every node in network.nodes {
+    node.cell < before.size
+      and before.size == after.size == heating.size
+      and identical(after[node.cell], next_rise(network, node, before, heating, seconds))
+  }
+}
+
 spec fn next_rise(network: Network, node: Node, rises: [F64], heating: [F64], seconds: F64) -> F64 {
   require node.cell < rises.size, node.cell < heating.size
 
@@ -55,12 +70,7 @@ spec fn next_rise(network: Network, node: Node, rises: [F64], heating: [F64], se
 pub fn advance(network: Network, edit rises: [F64], heating: [F64], seconds: F64) -> List<F64> {
   proved require are_in_order(network.nodes), heating.size == rises.size
 
-  // Each solid cell stores the heat that crosses its faces, and each face is crossed once.
-  claim every node in network.nodes {
-    node.cell < rises.size
-      and identical(rises[node.cell], next_rise(network, node, old rises, heating, seconds))
-  }
-
+  claim is_step(network, old rises, rises, heating, seconds)
   claim every cell in 0..rises.size {
     network.has_node(cell) or identical(rises[cell], (old rises)[cell])
   }

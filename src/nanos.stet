@@ -22,6 +22,8 @@ pub fn text(time: Nanos) -> Text {
 
 // Keeps the first few digits, and rounds down.
 pub fn shortened(time: Nanos, digits: Size) -> Nanos {
+  claim result <= time
+
   var unit = 1
   while time / unit >= Int(10).pow(digits) { unit *= 10 }
   time / unit * unit

@@ -23,6 +23,7 @@ pub type Simulation {
   from_edges: [F64; 4] = [0.0; 4],
   to_edges: [F64; 4] = [0.0; 4],
 }
+  claim (@stepper is :explicit) == (@design.method is :explicit)
   claim are_in_order(@network.nodes)
   claim @heating.size == @latest.after.rises.size == @design.plate.cells.size
   // By either method, no cutout ever gets a temperature, or any of a heater's power.
@@ -44,6 +45,10 @@ pub fn Simulation.new(design: Design) -> Simulation {
   claim fails
     == (design.method is :explicit
       and explicit.refusal(Network.of(design.plate), design.step) is not none)
+
+  claim if fails too_long {
+    explicit.refusal(Network.of(design.plate), design.step) == too_long.bound
+  }
 
   claim if succeeds { identical(result.network, Network.of(design.plate)) }
 
@@ -81,6 +86,10 @@ pub fn Simulation.step(edit self) {
 
   claim identical(@latest.before, old @latest.after)
   claim @now() == @design.timetable.step_end((old self).now(), @design.step, @design.until)
+  claim if @design.method is :explicit {
+    seconds = nanos.seconds(@latest.length())
+    explicit.is_step(@network, @latest.before.rises, @latest.after.rises, @heating, seconds)
+  }
 
   @latest.before = @latest.after
   @switch_heaters()

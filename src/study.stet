@@ -1,9 +1,11 @@
 // Runs a design to its end, and collects what the report needs.
 import ./design { Design }
+import ./explicit
 import ./frame { Frame, Step }
 import ./ledger { Ledger }
 import ./limits { Limit, Watch }
 import ./nanos { Nanos }
+import ./network { Network }
 import ./simulation { Simulation }
 
 // What each of the design's probes read at one time.
@@ -19,6 +21,14 @@ pub data Study {
 }
 
 pub fn Study.run(design: Design) -> Study {
+  // An explicit step that's too long is refused for its cell, and no longer step is ever taken.
+  spec refusal = explicit.refusal(Network.of(design.plate), design.step)
+  claim fails == (design.method is :explicit and refusal is not none)
+  claim if fails too_long { refusal == too_long.bound }
+  claim if succeeds {
+    every step in result.history { step.after.time - step.before.time <= design.step }
+  }
+
   // The history is the whole run: it has one entry for each step taken, and no gap.
   claim if succeeds {
     frame.follow_on(Frame.first(design.plate), result.history)
@@ -44,6 +54,10 @@ pub fn Study.run(design: Design) -> Study {
     invariant identical(simulation.design, design) and simulation.now() <= design.until
     invariant history.size == steps and Simulation.step.calls.size == steps
     invariant frame.follow_on(Frame.first(design.plate), history + [simulation.latest])
+    invariant every step in history + [simulation.latest] {
+      step.after.time - step.before.time <= design.step
+    }
+
     invariant have_seen(watches, design.limits, history)
 
     add_samples(edit samples, design, simulation.latest)
