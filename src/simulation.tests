@@ -15,6 +15,12 @@ test "a pulse that falls between steps gives all of its energy, shared among the
   expect frame.temperature(each(0, 2)).is_near(23.0, 1e-13)
 }
 
+test "a short pulse late in a long run gives all of its energy" {
+  pulse = "power H 1e9 at 1e8; power H 0 at 100000000.00000002"
+  (_, ledger) = finish(each(Method.all), "{pulse}; step 1e9; until 1e9", "H")
+  expect ledger.added().is_near(20.0, 1e-13) and ledger.stored().is_near(20.0, 1e-13)
+}
+
 test "a wall of two materials settles as the textbook says" {
   // The resistances are 2 for the alloy, 1 for the brass and 1 for the air, so 25 W flow.
   edges = "edge left held 100; edge right air 0 film 1"
