@@ -7,6 +7,8 @@ import ./implicit
 import ./ledger { Ledger }
 import ./nanos { Nanos }
 import ./network { Network, are_in_order }
+import ./plate { ZoneId }
+import ./timetable { Switch }
 
 pub data StepTooLong { bound: StepBound }
 
@@ -24,6 +26,7 @@ pub type Simulation {
   to_edges: [F64; 4] = [0.0; 4],
 }
   claim (@stepper is :explicit) == (@design.method is :explicit)
+  claim @powers.size == @from_heaters.size
   claim are_in_order(@network.nodes)
   claim @heating.size == @latest.after.rises.size == @design.plate.cells.size
   // By either method, no cutout ever gets a temperature, or any of a heater's power.
@@ -40,6 +43,13 @@ pub type Simulation {
     identical(@design, old @design) and identical(@network, old @network)
   }
 
+// The heaters are as the timetable had them during the latest step.
+pub spec fn Simulation.follows_timetable(self) -> Bool {
+  every zone, watts in @powers {
+    @design.timetable.is_power_before(@latest.after.time, zone, watts)
+  }
+}
+
 pub fn Simulation.new(design: Design) -> Simulation {
   // A run is refused exactly when its step is explicit and too long for a cell.
   claim fails
@@ -50,6 +60,7 @@ pub fn Simulation.new(design: Design) -> Simulation {
     explicit.refusal(Network.of(design.plate), design.step) == too_long.bound
   }
 
+  claim if succeeds { result.follows_timetable() }
   claim if succeeds { identical(result.network, Network.of(design.plate)) }
 
   claim if succeeds {
@@ -83,12 +94,20 @@ pub fn Simulation.is_finished(self) -> Bool { @now() >= @design.until }
 
 pub fn Simulation.step(edit self) {
   require not @is_finished()
+  proved require @follows_timetable()
 
   claim identical(@latest.before, old @latest.after)
   claim @now() == @design.timetable.step_end((old self).now(), @design.step, @design.until)
   claim if @design.method is :explicit {
     seconds = nanos.seconds(@latest.length())
     explicit.is_step(@network, @latest.before.rises, @latest.after.rises, @heating, seconds)
+  }
+
+  // The ledger gets each heater's power for the whole step.
+  claim @follows_timetable()
+  claim every zone, watts in @powers {
+    joules = watts * nanos.seconds(@latest.length())
+    identical(@from_heaters[zone], (old @from_heaters)[zone] + joules)
   }
 
   @latest.before = @latest.after
@@ -105,11 +124,26 @@ pub fn Simulation.step(edit self) {
 }
 
 fn Simulation.switch_heaters(edit self) {
-  for switch in @design.timetable.switches_at(@now()) {
+  claim @powers.size == old @powers.size
+  claim every zone, watts in @powers {
+    is_switched(@design.timetable.switches_at(@now()), zone, (old @powers)[zone], watts)
+  }
+
+  switches = @design.timetable.switches_at(@now())
+  for at, switch in switches {
+    invariant every zone, watts in @powers {
+      is_switched(switches[..at], zone, (old @powers)[zone], watts)
+    }
+
     @powers[switch.heater] = switch.watts
     nodes = @network.nodes.filter(node => node.zone == switch.heater)
     for node in nodes { @heating[node.cell] = switch.watts / F64(nodes.size) }
   }
+}
+
+spec fn is_switched(switches: [Switch], heater: ZoneId, before: F64, after: F64) -> Bool {
+  (identical(after, before) and every switch in switches { switch.heater != heater })
+    or any switch in switches { switch.heater == heater and switch.watts == after }
 }
 
 fn Simulation.count_energy(edit self, edge_flows: [F64], seconds: F64) {

@@ -52,6 +52,7 @@ pub fn Study.run(design: Design) -> Study {
   spec var history = List<Step>()
   loop {
     invariant identical(simulation.design, design) and simulation.now() <= design.until
+    invariant simulation.follows_timetable()
     invariant history.size == steps and Simulation.step.calls.size == steps
     invariant frame.follow_on(Frame.first(design.plate), history + [simulation.latest])
     invariant every step in history + [simulation.latest] {

@@ -16,7 +16,25 @@ pub fn Timetable.of(switches: [Switch]) -> Timetable {
   Timetable { switches: switches.sorted_by(switch => switch.time) }
 }
 
+// These are the watts of the heater's last switch before that time, or 0 if it has had none.
+pub spec fn Timetable.is_power_before(self, time: Nanos, heater: ZoneId, watts: F64) -> Bool {
+  (watts == 0.0 and every switch in @switches { switch.heater != heater or switch.time >= time })
+    or any last in @switches {
+      last.heater == heater
+        and last.time < time
+        and last.watts == watts
+        and every switch in @switches {
+          not (switch.heater == heater and last.time < switch.time < time)
+        }
+    }
+}
+
 pub fn Timetable.switches_at(self, time: Nanos) -> [Switch] {
+  claim every switch in result { switch.time == time and @switches.has(switch) }
+  claim every switch in @switches {
+    if switch.time == time { result.has(switch) }
+  }
+
   rest = @switches[@switches.partition_point(switch => switch.time < time)..]
   rest[..rest.partition_point(switch => switch.time == time)]
 }
