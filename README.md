@@ -82,5 +82,4 @@ Also only tested: reading designs, the heaters' energy, and all that's printed. 
 compared with textbook solutions, and with an independent model on random plates.
 
 The ledger's entries are counted separately, and its last line shows what rounding has left over.
-That's typically under a billionth of the total. It can be large for absurd sizes, where an implicit
-step is over about 1e20 times what the explicit method allows.
+That's tested to be under a billionth of the total, over the whole range of sizes that's accepted.

@@ -44,31 +44,47 @@ pub fn Stepper.advance(
   }
 
   before = copy rises
+  @solve_above(0.0, network, edit rises, heating, seconds)
+  var edge_flows = network.contacts.map(contact => contact.inflow(rises))
 
-  // Each rise becomes its cell's source, which the solver turns into the new rise.
+  // Measured from an edge's own temperature, the cells beside it keep all of their digits.
+  var bases = List<F64>()
+  for contact in network.contacts {
+    if has_lost_digits(contact, rises) { bases.push_unique(contact.outside_rise) }
+  }
+
+  for base in bases {
+    var above = copy before
+    @solve_above(base, network, edit above, heating, seconds)
+    for at, contact in network.contacts {
+      if contact.outside_rise == base {
+        edge_flows[at] = -contact.conductance * above[contact.cell]
+      }
+    }
+  }
+
+  edge_flows
+}
+
+// Replaces each rise with how far above `base` it is when the step ends.
+fn Stepper.solve_above(
+  self,
+  base: F64,
+  network: Network,
+  edit rises: [F64],
+  heating: [F64],
+  seconds: F64,
+) {
+  // Each rise becomes its cell's source, which the solver turns into the answer.
   for node in network.nodes {
-    rises[node.cell] = node.capacity / seconds * rises[node.cell] + heating[node.cell]
+    rises[node.cell] = node.capacity / seconds * (rises[node.cell] - base) + heating[node.cell]
   }
 
   for contact in network.contacts {
-    rises[contact.cell] += contact.conductance * contact.outside_rise
+    rises[contact.cell] += contact.conductance * (contact.outside_rise - base)
   }
 
   @solver.solve(edit rises)
-  if not network.contacts.any(contact => has_lost_digits(contact, rises)) {
-    return network.contacts.map(contact => contact.inflow(rises))
-  }
-
-  // Solving again for the watts left unbalanced recovers what was rounded off each rise.
-  var remainders = network.inflows(rises, heating)
-  for node in network.nodes {
-    remainders[node.cell] -= node.capacity / seconds * (rises[node.cell] - before[node.cell])
-  }
-
-  @solver.solve(edit remainders)
-  network.contacts.map(
-    contact => contact.inflow(rises) - contact.conductance * remainders[contact.cell]
-  )
 }
 
 // When a cell is almost at its edge's temperature, their difference is largely rounding, which a
