@@ -15,8 +15,8 @@ type Sketch {
   map: List<Text>,
   width: F64,
   height: F64,
-  edges: List<Boundary>,     // left, right, top, bottom
-  powers: List<(Int, F64)>,  // H's, in order of time. J always gives 1.5 times as much.
+  edges: List<Boundary>,  // left, right, top, bottom
+  powers: List<Power>,    // Each heater's are in order of time.
   step: Int,
   until: Int,
   limits: List<Ceiling>,
@@ -24,6 +24,8 @@ type Sketch {
   sample_every: Int,
   heat_map_at: Int,  // There's another at the end.
 }
+
+type Power { letter: u8, time: Int, watts: F64 }
 
 // A limit, for the cells that are drawn with these letters. With none, it's for the whole plate.
 type Ceiling { temperature: F64, letters: Text }
@@ -44,6 +46,14 @@ fn heat_per_volume(letter: u8) -> F64 {
   if letter is 'A' | 'H' { 1.3 * 2.1 } else { 3.1 * 2.3 }
 }
 
+fn random_powers(edit rng: random.Rng, letter: u8) -> List<Power> {
+  List.filled_by(rng.below(4), at => Power {
+    letter,
+    time: at * 10 + rng.below(10),
+    watts: 50.0 * F64(rng.below(4)),
+  })
+}
+
 fn random_sketch(seed: u32) -> Sketch {
   var rng = random.new(seed)
   (rows, columns) = (1 + rng.below(5), 2 + rng.below(4))
@@ -61,7 +71,7 @@ fn random_sketch(seed: u32) -> Sketch {
       1 => Boundary.held(100.0 * rng.float())
       else => Boundary.air(100.0 * rng.float(), 0.1 + rng.float())
     }),
-    powers: List.filled_by(rng.below(4), at => (at * 10 + rng.below(10), 50.0 * F64(rng.below(3)))),
+    powers: random_powers(edit rng, 'H') + random_powers(edit rng, 'J'),
     step: 1 + rng.below(5),
     until,
     limits: List.filled_by(rng.below(4), _ => Ceiling {
@@ -102,8 +112,8 @@ fn Sketch.text(self, method: Str) -> Text {
     })
   }
 
-  for (time, watts) in @powers.reversed() {
-    text.add("power H {watts} at {time}e-1\npower J {1.5 * watts} at {time}e-1\n")
+  for power in @powers.reversed() {
+    text.add("power {Char(power.letter)} {power.watts} at {power.time}e-1\n")
   }
 
   for at, ceiling in @limits {
@@ -131,6 +141,10 @@ type Balance {
 
 type Opening { side: Int, weight: F64, outside: F64 }
 
+fn Sketch.watts(self, letter: u8, time: Int) -> F64 {
+  @powers.last_where(power => power.letter == letter and power.time <= time)?.watts else 0.0
+}
+
 fn Sketch.balance(self, cell: Int, time: Int) -> Balance {
   letters = @map.join("")
   (letter, columns) = (letters[cell], @map[0].size)
@@ -138,12 +152,8 @@ fn Sketch.balance(self, cell: Int, time: Int) -> Balance {
   var balance = Balance { letter, capacity, weights: List.filled(letters.size, 0.0) }
   if letter == '.' { return balance }
 
-  if letter is 'H' | 'J' and @powers.last_where(power => power.0 <= time) is some((_, watts)) {
-    total = if letter == 'J' { 1.5 * watts } else { watts }
-    balance.heating = total / F64(letters.bytes.count(other => other == letter))
-    balance.supply = balance.heating
-  }
-
+  balance.heating = @watts(letter, time) / F64(letters.bytes.count(other => other == letter))
+  balance.supply = balance.heating
   for side, (down, across) in directions {
     (length, area) = if down == 0 {
       (@width, @height * thickness)
@@ -214,7 +224,7 @@ fn Sketch.run(self, method: Str) -> List<Snapshot> {
   var history: List<Snapshot> = [Snapshot { time, temperatures: now }]
   while time < @until {
     var end = time + 1
-    while end < min(time + @step, @until) and @powers.all(power => power.0 != end) { end += 1 }
+    while end < min(time + @step, @until) and @powers.all(power => power.time != end) { end += 1 }
     seconds = F64(end - time) / 10.0
     balances = @balances(time)
     now = if method == "explicit" {
@@ -449,9 +459,7 @@ test "an insulated plate stores exactly what its timetable gives" (seed: u32) {
   sketch = Sketch { ..random_sketch(seed), edges: [] }
   var joules = 0.0
   for tenth in 0..sketch.until {
-    if sketch.powers.last_where(power => power.0 <= tenth) is some((_, watts)) {
-      joules += 2.5 * watts / 10.0
-    }
+    joules += (sketch.watts('H', tenth) + sketch.watts('J', tenth)) / 10.0
   }
 
   ledger = Study.run(Design.read(sketch.text("implicit"))).ledger
