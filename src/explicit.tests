@@ -19,6 +19,10 @@ test "one light cell among heavy ones sets the bound" {
   expect refusal(Network.of(unit_plate("", "BBB BBB BBA")), 400_000_000)?.cell == 8
 }
 
+test "of two cells with the same bound, the first is named" {
+  expect refusal(Network.of(unit_plate("", "AAAA")), 600_000_000)?.cell == 1
+}
+
 test "the textbook bound, a quarter of the width squared, isn't refused by rounding" {
   millimeters = each(1..200)
   size = F64(millimeters) / 1000.0
