@@ -17,7 +17,15 @@ fn Limit.threshold(self) -> F64 {
   @temperature + margin
 }
 
-fn Limit.is_over(self, frame: Frame, cell: Cell) -> Bool { frame.temperature(cell) > @threshold() }
+fn Limit.is_over(self, frame: Frame, cell: Cell) -> Bool {
+  // The other claims call this, so its rule is stated here without any helper.
+  claim result == (frame.start + frame.rises[cell] > @temperature + 0.000001)
+
+  // There's no false alarm for a cell that's at its limit or under it.
+  claim if result { frame.start + frame.rises[cell] > @temperature }
+
+  frame.temperature(cell) > @threshold()
+}
 
 // How far through the step a cell went over the limit, given that it's over by the end.
 fn Limit.crossing_part(self, step: Step, cell: Cell) -> F64 {
