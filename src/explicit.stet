@@ -82,11 +82,6 @@ pub fn advance(network: Network, edit rises: [F64], heating: [F64], seconds: F64
   edge_flows = network.contacts.map(contact => contact.inflow(rises))
   inflows = network.inflows(rises, heating)
   for at, node in network.nodes {
-    invariant every done in network.nodes[..at] {
-      done.cell < rises.size
-        and identical(rises[done.cell], next_rise(network, done, old rises, heating, seconds))
-    }
-
     invariant every cell in 0..rises.size {
       identical(rises[cell], (old rises)[cell])
         or any done in 0..at { network.nodes[done].cell == cell }

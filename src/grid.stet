@@ -34,13 +34,6 @@ pub fn Grid.below(self, cell: Cell) -> Cell? {
   if @is_on(:bottom, cell) { none } else { cell + @columns }
 }
 
-pub proof fn neighbors_are_right_or_below(grid: Grid, a: Cell, b: Cell) {
-  require max(a, b) < grid.rows * grid.columns <= 1 << 56
-
-  claim (a < b and grid.are_neighbors(a, b)) == (grid.right_of(a) == b or grid.below(a) == b)
-  claim not (grid.right_of(a) == b and grid.below(a) == b)
-}
-
 // The name that people see, such as r3c12 for row 3, column 12. Both count from 1.
 pub fn Grid.name_of(self, cell: Cell) -> Text { "r{@row_of(cell) + 1}c{@column_of(cell) + 1}" }
 

@@ -128,8 +128,6 @@ fn links_of(plate: Plate) -> List<Link> {
     prove every other in 0..plate.cells.size {
       (cell < other and plate.grid.are_neighbors(cell, other))
         == (plate.grid.right_of(cell) == other or plate.grid.below(cell) == other)
-    } by {
-      grid.neighbors_are_right_or_below(plate.grid, cell, other)
     }
 
     if link_across(plate, cell, :right, plate.grid.right_of(cell)) is some(link) {
@@ -162,13 +160,6 @@ fn contacts_of(plate: Plate) -> List<Contact> {
 
   var contacts = List<Contact>()
   for cell in 0..plate.cells.size {
-    invariant every other: Cell {
-      every edge: Side {
-        contacts_between(contacts, other, edge)
-          == one_if(other < cell and is_exposed(plate, other, edge))
-      }
-    }
-
     for at, side in Side.all {
       invariant every other: Cell {
         every edge: Side {

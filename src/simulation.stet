@@ -129,12 +129,7 @@ fn Simulation.switch_heaters(edit self) {
     is_switched(@design.timetable.switches_at(@now()), zone, (old @powers)[zone], watts)
   }
 
-  switches = @design.timetable.switches_at(@now())
-  for at, switch in switches {
-    invariant every zone, watts in @powers {
-      is_switched(switches[..at], zone, (old @powers)[zone], watts)
-    }
-
+  for switch in @design.timetable.switches_at(@now()) {
     @powers[switch.heater] = switch.watts
     nodes = @network.nodes.filter(node => node.zone == switch.heater)
     for node in nodes { @heating[node.cell] = switch.watts / F64(nodes.size) }

@@ -51,15 +51,9 @@ pub fn Study.run(design: Design) -> Study {
   var watches = design.limits.map(limit => Watch.new(limit, design.plate.start))
   spec var history = List<Step>()
   loop {
-    invariant identical(simulation.design, design) and simulation.now() <= design.until
-    invariant simulation.follows_timetable()
-    invariant history.size == steps and Simulation.step.calls.size == steps
-    invariant frame.follow_on(Frame.first(design.plate), history + [simulation.latest])
-    invariant every step in history + [simulation.latest] {
-      step.after.time - step.before.time <= design.step
-    }
-
+    // The limits have been checked against every step but the latest, which goes on from those.
     invariant have_seen(watches, design.limits, history)
+      and frame.follow_on(Frame.first(design.plate), history + [simulation.latest])
 
     add_samples(edit samples, design, simulation.latest)
     add_frames(edit frames, design, simulation.latest)
@@ -90,12 +84,7 @@ spec fn have_seen(watches: [Watch], limits: [Limit], steps: [Step]) -> Bool {
 fn check_limits(edit watches: [Watch], step: Step) {
   claim every at, watch in watches { has_also_seen(watch, (old watches)[at], step) }
 
-  for at in 0..watches.size {
-    invariant every done in 0..at { has_also_seen(watches[done], (old watches)[done], step) }
-    invariant every rest in at..watches.size { identical(watches[rest], (old watches)[rest]) }
-
-    watches[at].observe(step)
-  }
+  for at in 0..watches.size { watches[at].observe(step) }
 }
 
 spec fn has_also_seen(watch: Watch, before: Watch, step: Step) -> Bool {
