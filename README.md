@@ -61,25 +61,47 @@ Halve the step to see whether an answer has settled.
 
 ## What's proved, and what's tested
 
-Proved, for every call that returns:
-- A run of a valid design is refused exactly when it's explicit and its step is over some solid
-  cell's bound, and the cell picked out has the smallest bound. The bound's formula is only tested.
-- When an explicit step passes heat across a face, one cell loses what its neighbor gains, within
-  rounding, and no other cell changes. That a whole step or run conserves energy is only tested, as
-  is the implicit solver.
-- In the network that both methods step, no cutout has a heat capacity, a link to a neighbor or a
-  contact with an edge, and every solid cell has a capacity.
-- The regions list each overheated cell exactly once and no other cell, and two such cells that
-  share a face are in the same region. That separate regions aren't merged is only tested, on every
-  pattern of 3 by 4 cells.
-- When a limit is checked against a step that ends with one of its cells over, a crossing is
-  recorded, and no later one replaces it. That every step is checked, and which cell and moment come
-  first within the step, are only tested.
-- The end that's chosen for a step is never more than one step away, or past a heater's switch or the
-  end of the run.
+The proofs are about calls that return. They start from a design that has been read, and stop at the
+values that the report is written from. The rules are numbered as in NOTES.md.
 
-Also only tested: reading designs, the heaters' energy, and all that's printed. Temperatures are
-compared with textbook solutions, and with an independent model on random plates.
+1. **Steps that are too long.**
+   - Proved: a run is refused exactly when it's explicit and its step is over some solid cell's
+     bound, and the cell named has the smallest bound. No run takes a longer step than it was given.
+   - Only tested: the bound's formula.
+2. **Heat between neighbors.**
+   - Proved: each pair of solid neighbors has exactly one link, whose conductance is positive, and no
+     other cells are linked. Each solid cell has one heat capacity, and one contact with each held or
+     cooled edge that it's on. Every explicit step crosses each link and contact once, takes from one
+     cell the same watts that it gives to the other, and warms each cell by its total.
+   - Only tested: the formulas for conductances and capacities, the implicit method's temperatures,
+     and that the ledger balances.
+3. **Cutouts.**
+   - Proved: no cutout has a heat capacity, a link or a contact with an edge. After any number of
+     steps of either method, none has a temperature or any of a heater's power.
+4. **Regions.**
+   - Proved: the regions list each overheated cell exactly once and no other cell. Two such cells
+     that share a face are in the same region, each region is in one piece, and none is empty. The
+     cells recorded as overheated are just those of the limit that were over it at the time given.
+   - Only tested: that "most widely" is the first time that the most cells were over.
+5. **Crossings.**
+   - Proved: each limit is checked at time 0 and after every step, up to the end of the run. A
+     crossing is recorded exactly when one of its cells was over at one of those times, and is from
+     the first such step. Its cell ends that step over the limit, and no other such cell got there
+     sooner. Its moment is inside the step, before and after it's rounded for printing. No cell of
+     the limit is hotter than the peak at any of those times.
+   - Only tested: turning a part of a step into a time, how ties are settled, and that the peak was
+     reached when and where it says. So is that solid cells' temperatures stay finite, which matters
+     here because one that isn't a number would never count as over.
+6. **Heaters.**
+   - Proved: no step goes past a heater's switch. Each step adds to a heater's line of the ledger the
+     timetable's power times the step's length.
+   - Only tested: that the heater's cells get that power, in equal shares.
+
+Also only tested: reading designs, which includes finding a limit's cells, and probes, heat maps and
+all that's printed. Temperatures are compared with textbook solutions. Random plates, with several
+limits and two heaters, are compared with an independent model on their refusals, crossings, peaks,
+regions, probes, heat maps' temperatures and each line of the ledger.
 
 The ledger's entries are counted separately, and its last line shows what rounding has left over.
-That's tested to be under a billionth of the total, over the whole range of sizes that's accepted.
+That's tested to be under a billionth of the total, in short runs of small plates over the whole
+range of sizes that's accepted.
