@@ -89,9 +89,11 @@ values that the report is written from. The rules are numbered as in NOTES.md.
      the first such step. Its cell ends that step over the limit, and no other such cell got there
      sooner. Its moment is inside the step, before and after it's rounded for printing. No cell of
      the limit is hotter than the peak at any of those times.
-   - Only tested: turning a part of a step into a time, how ties are settled, and that the peak was
-     reached when and where it says. So is that solid cells' temperatures stay finite, which matters
-     here because one that isn't a number would never count as over.
+     The part of the step at which a cell meets the limit is right within rounding, if the cell warms
+     by at least a billionth of a degree.
+   - Only tested: turning that part into a time, how ties are settled, and that the peak was reached
+     when and where it says. It's also only tested that solid cells' temperatures stay finite, and one
+     that isn't a number would never count as over.
 6. **Heaters.**
    - Proved: no step goes past a heater's switch. Each step adds to a heater's line of the ledger the
      timetable's power times the step's length.
