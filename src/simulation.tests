@@ -62,3 +62,11 @@ test "the ledger balances when a step leaves cells within rounding of their edge
   expect ledger.stored().is_near(joules, 1e-14)
   expect ledger.added().is_near(joules, 1e-14) and ledger.lost() <= 1e-14
 }
+
+test "a plate that has cooled back to its starting temperature comes exactly to rest" {
+  pulse = "power H 16 at 0; power H 0 at 1"
+  (frame, ledger) =
+    finish(each(Method.all), "{pulse}; edge left held 20; step 0.25; until 5000", "AHA")
+  expect frame.rises == [0.0, 0.0, 0.0]
+  expect ledger.stored() == 0.0 and ledger.lost().is_near(16.0, 1e-12)
+}
