@@ -22,3 +22,6 @@ pub fn unit_text(statements: Str, rows: Str) -> Text {
 pub fn unit_plate(statements: Str, rows: Str) -> Plate {
   read_plate(Sheet.read(unit_text(statements, rows)))
 }
+
+// Arithmetic on such a number is many times slower than on any other.
+pub fn is_subnormal(number: F64) -> Bool { 0.0 < number.abs() < F64.smallest_normal() }

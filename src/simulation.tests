@@ -1,5 +1,5 @@
 import ./design { Method }
-import ./samples { unit_text }
+import ./samples { is_subnormal, unit_text }
 
 fn finish(method: Method, statements: Str, rows: Str) -> (Frame, Ledger) {
   design = Design.read(unit_text("method {method.name}; {statements}", rows))
@@ -69,4 +69,22 @@ test "a plate that has cooled back to its starting temperature comes exactly to 
     finish(each(Method.all), "{pulse}; edge left held 20; step 0.25; until 5000", "AHA")
   expect frame.rises == [0.0, 0.0, 0.0]
   expect ledger.stored() == 0.0 and ledger.lost().is_near(16.0, 1e-12)
+}
+
+// Heat fades both with time and with distance from its heater.
+test "however faint the heat, no step leaves a rise subnormal" (
+  method: Method,
+  faintness: u8,
+  shortness: u8,
+  length: u8,
+) {
+  pulse = "power H 1e-{Int(faintness) + 60} at 0; power H 0 at 1e-9"
+  exponent = 1 + shortness % 9
+  timing = "method {method.name}; step 2e-{exponent}; until 100e-{exponent}"
+  design = Design.read(unit_text("{pulse}; {timing}; edge top held 20", "H" + "A".repeat(length)))
+  var simulation = Simulation.new(design)
+  while not simulation.is_finished() {
+    simulation.step()
+    expect not simulation.latest.after.rises.any(is_subnormal)
+  }
 }

@@ -1,4 +1,5 @@
 import random
+import ./samples { is_subnormal }
 
 test "the answer satisfies the equations, for any network in any order" (seed: u32) {
   var rng = random.new(seed)
@@ -37,4 +38,21 @@ test "grounds that would vanish beside the links still count" {
   solver.factor([1e-30, 2e-30])
   solver.solve(edit values)
   expect values.all(x => x.is_near(2.0, 1e-15))
+}
+
+// Large grounds are those of a short step, in which a cell barely affects any distant one.
+test "however weakly cells affect each other, no share or answer is subnormal" (seed: u32) {
+  var rng = random.new(seed)
+  size = rng.between(2, 200)
+  var order: List<Cell> = List.filled_by(size, cell => cell)
+  rng.shuffle(edit order)
+  links = List.filled_by(size - 1, cell => Link { first: cell, second: cell + 1, conductance: 1.0 })
+  var solver = Solver.new(order, links)
+  solver.factor(List.filled(size, (10.0).powi(rng.below(20))))
+  expect not solver.stars.any(star => star.shares.any(is_subnormal))
+
+  var values = List.filled(size, 0.0)
+  values[rng.below(size)] = 1.0
+  solver.solve(edit values)
+  expect not values.any(is_subnormal)
 }
