@@ -1,4 +1,5 @@
 // The explicit method (forward Euler): heat flows as the temperatures at the start of a step say.
+import ./faint
 import ./grid { Cell }
 import ./nanos { Interval, Nanos }
 import ./network { Network, Node, are_in_order }
@@ -62,7 +63,8 @@ spec fn next_rise(network: Network, node: Node, rises: [F64], heating: [F64], se
   require node.cell < rises.size, node.cell < heating.size
 
   watts = network.inflow_at(rises, node.cell, heating[node.cell])
-  rises[node.cell] + watts * seconds / node.capacity
+  rise = rises[node.cell] + watts * seconds / node.capacity
+  if rise.abs() < 1e-150 { 0.0 } else { rise }
 }
 
 // `heating` is the watts that heaters put into each cell. Returns the watts that came in at each
@@ -87,7 +89,8 @@ pub fn advance(network: Network, edit rises: [F64], heating: [F64], seconds: F64
         or any done in 0..at { network.nodes[done].cell == cell }
     }
 
-    rises[node.cell] += inflows[node.cell] * seconds / node.capacity
+    warming = inflows[node.cell] * seconds / node.capacity
+    rises[node.cell] = faint.to_zero(rises[node.cell] + warming)
   }
 
   edge_flows

@@ -7,6 +7,7 @@
 // remaining neighbors (the star-mesh transform). A pivot is then a sum of conductances, where the
 // usual formula has a difference. That keeps it accurate when the grounds are tiny beside the
 // links, as they are in a long step.
+import ./faint
 import ./grid { Cell }
 import ./network { Link }
 
@@ -89,7 +90,8 @@ pub fn Solver.factor(edit self, grounds: [F64]) {
     star.ground = ground
     star.pivot = ground + star.neighbors.sum(neighbor => conductances[neighbor])
     for at in 0..star.neighbors.size {
-      star.shares[at] = replace(edit conductances[star.neighbors[at]], 0.0) / star.pivot
+      conductance = replace(edit conductances[star.neighbors[at]], 0.0)
+      star.shares[at] = faint.to_zero(conductance / star.pivot)
     }
 
     if star.neighbors.first() is some(next) {
@@ -113,14 +115,14 @@ pub fn Solver.solve(self, edit values: [F64]) {
 
   var by_rank = @stars.map(star => values[star.cell])
   for rank, star in @stars {
-    source = by_rank[rank]
+    source = faint.to_zero(by_rank[rank])
     for at, neighbor in star.neighbors { by_rank[neighbor] += star.shares[at] * source }
   }
 
   for rank, star in reverse @stars {
     var x = by_rank[rank] / star.pivot
     for at, neighbor in star.neighbors { x += star.shares[at] * by_rank[neighbor] }
-    by_rank[rank] = x
-    values[star.cell] = x
+    by_rank[rank] = faint.to_zero(x)
+    values[star.cell] = by_rank[rank]
   }
 }
