@@ -46,3 +46,11 @@ check() {
 }
 
 check 1 "$(pulses H 30)"
+
+# Two heaters that come on together and a step that doesn't divide their cycle make up to four
+# lengths of step. The seed is fixed, so that a failure repeats.
+RANDOM=1
+for _ in 1 2 3; do
+  step=0.$((25 + RANDOM % 50)) first=$((1 + RANDOM % 99)) second=$((1 + RANDOM % 99))
+  check "$step" "$(pulses H "$first"; pulses J "$second")"
+done
