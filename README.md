@@ -59,6 +59,10 @@ from 1 at the top left. A letter is any visible ASCII character but `#`.
 The implicit method takes a step of any length, but either method's error grows with the step.
 Halve the step to see whether an answer has settled.
 
+A switch cuts a step short, and each new length of step costs the implicit method as much as tens of
+steps on a large plate. It remembers the last four lengths, so a regular cycle runs at full speed.
+For an irregular timetable, put the switches on multiples of the step.
+
 ## What's proved, and what's tested
 
 The proofs are about calls that return. They start from a design that has been read, and stop at the

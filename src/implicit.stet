@@ -1,12 +1,20 @@
 // The implicit method (backward Euler): heat flows as the temperatures at the end of a step say.
 // However long the step, it doesn't overshoot or ring.
+import lru { Lru }
 import ./grid { Cell }
 import ./network { Contact, Network }
 import ./plate { Plate }
-import ./solver { Solver }
+import ./solver { Factors, Solver }
 
-// Factoring costs much more than solving, so it's only done again when the step's length changes.
-pub type Stepper { solver: Solver, factored_seconds: F64? = none }
+// Factoring costs much more than solving, and each length of step needs its own. A heater that's
+// switched in a cycle cuts steps to the same few lengths again and again, so the latest are kept.
+// Each takes a lot of memory. Four are enough for two heaters that come on together.
+const lengths_kept = 4
+
+pub type Stepper {
+  solver: Solver,
+  factored: Lru<u64, Factors>,  // by the bits of a step's seconds
+}
 
 pub spec fn Stepper.solves_for(self, cell: Cell) -> Bool { @solver.has(cell) }
 
@@ -18,7 +26,10 @@ pub fn Stepper.new(plate: Plate, network: Network) -> Stepper {
   var order = List<Cell>()
   whole = Block { top: 0, left: 0, bottom: plate.grid.rows, right: plate.grid.columns }
   dissect(plate, whole, edit order)
-  Stepper { solver: Solver.new(order, network.links) }
+  Stepper {
+    solver: Solver.new(order, network.links),
+    factored: Lru.new(max_entries: lengths_kept, max_weight: lengths_kept),
+  }
 }
 
 // `heating` is the watts that heaters put into each cell. Returns the watts that came in at each
@@ -38,9 +49,8 @@ pub fn Stepper.advance(
       or identical(rises[cell], (old rises)[cell])
   }
 
-  if @factored_seconds != seconds {
-    @solver.factor(grounds(network, seconds))
-    @factored_seconds = seconds
+  if @factored.find_index(seconds.bits()) is none {
+    _ = @factored.put(seconds.bits(), @solver.factor(grounds(network, seconds)), weight: 1)
   }
 
   before = copy rises
@@ -84,7 +94,8 @@ fn Stepper.solve_above(
     rises[contact.cell] += contact.conductance * (contact.outside_rise - base)
   }
 
-  @solver.solve(edit rises)
+  at = @factored.peek_index(seconds.bits()) else panic("this length of step has been factored")
+  @solver.solve(@factored.value(at), edit rises)
 }
 
 // When a cell is almost at its edge's temperature, their difference is largely rounding, which a

@@ -19,12 +19,17 @@ type Star {
   cell: Cell,
   links: List<(Rank, F64)> = [],  // the network's own links to later cells
   neighbors: List<Rank> = [],  // those cells, and any that elimination has joined it to, in order
-  shares: List<F64> = [],  // each neighbor's conductance, divided by the pivot
-  ground: F64 = 0.0,
-  pivot: F64 = 0.0,  // the total of the ground and the neighbors' conductances
+}
+
+// The part of a star that depends on the grounds.
+type Weights {
+  ground: F64,
+  pivot: F64,         // the total of the ground and the neighbors' conductances
+  shares: List<F64>,  // each neighbor's conductance, divided by the pivot
 }
 
 pub type Solver { stars: List<Star> }
+pub type Factors { weights: List<Weights> }  // by rank
 
 pub spec fn Solver.has(self, cell: Cell) -> Bool {
   any star in @stars { star.cell == cell }
@@ -58,7 +63,6 @@ fn find_neighbors(edit stars: [Star]) {
     neighbors.sort()
     neighbors.dedup()
     if neighbors.first() is some(next) { stars[next].neighbors.extend(neighbors[1..]) }
-    stars[rank].shares = List.filled(neighbors.size, 0.0)
     stars[rank].neighbors = neighbors
   }
 }
@@ -66,62 +70,59 @@ fn find_neighbors(edit stars: [Star]) {
 // An eliminated cell, and the position in its `neighbors` of the next one to get its share.
 type Donor { rank: Rank, position: u32 }
 
-// Prepares to solve with these grounds, which are by cell and have to be positive.
-pub fn Solver.factor(edit self, grounds: [F64]) {
-  claim @stars.size == old @stars.size
-  claim every rank, star in @stars { star.cell == (old @stars)[rank].cell }
-
+// The grounds are by cell, and have to be positive.
+pub fn Solver.factor(self, grounds: [F64]) -> Factors {
+  var weights = List<Weights>()
   var donors = List.filled(@stars.size, List<Donor>())
   var conductances = List.filled(@stars.size, 0.0)  // from the present cell to each later one
-  for rank in 0..@stars.size {
-    var ground = grounds[@stars[rank].cell]
-    for (neighbor, conductance) in @stars[rank].links { conductances[neighbor] += conductance }
+  for rank, star in @stars {
+    var ground = grounds[star.cell]
+    for (neighbor, conductance) in star.links { conductances[neighbor] += conductance }
     for donor in replace(edit donors[rank], []) {
-      earlier = @stars[donor.rank]
+      earlier = weights[donor.rank]
+      neighbors = @stars[donor.rank].neighbors
       ground += earlier.shares[donor.position] * earlier.ground
-      earlier.share_links(donor.position, edit conductances)
+      earlier.share_links(neighbors, donor.position, edit conductances)
       position = donor.position + 1
-      if earlier.neighbors.get(position) is some(next) {
-        donors[next].push(Donor { ..donor, position })
-      }
+      if neighbors.get(position) is some(next) { donors[next].push(Donor { ..donor, position }) }
     }
 
-    edit star = @stars[rank]
-    star.ground = ground
-    star.pivot = ground + star.neighbors.sum(neighbor => conductances[neighbor])
-    for at in 0..star.neighbors.size {
-      conductance = replace(edit conductances[star.neighbors[at]], 0.0)
-      star.shares[at] = faint.to_zero(conductance / star.pivot)
-    }
-
+    pivot = ground + star.neighbors.sum(neighbor => conductances[neighbor])
+    shares = star.neighbors.map(neighbor => faint.to_zero(conductances[neighbor] / pivot))
+    weights.push(Weights { ground, pivot, shares })
+    for neighbor in star.neighbors { conductances[neighbor] = 0.0 }
     if star.neighbors.first() is some(next) {
       donors[next].push(Donor { rank: u32(rank), position: 0 })
     }
   }
+
+  Factors { weights }
 }
 
 // Adds the paths through this cell from the neighbor at `position` to each later neighbor.
-fn Star.share_links(self, position: Size, edit conductances: [F64]) {
+fn Weights.share_links(self, neighbors: [Rank], position: Size, edit conductances: [F64]) {
   conductance = @shares[position] * @pivot
-  for at in position + 1..@neighbors.size {
-    conductances[@neighbors[at]] += conductance * @shares[at]
+  for at in position + 1..neighbors.size {
+    conductances[neighbors[at]] += conductance * @shares[at]
   }
 }
 
-// Replaces each cell's source with its x, for the grounds that were last factored. Cells that
-// aren't in the network are left alone.
-pub fn Solver.solve(self, edit values: [F64]) {
+// Replaces each cell's source with its x, for the grounds that were factored. Cells that aren't in
+// the network are left alone.
+pub fn Solver.solve(self, factors: Factors, edit values: [F64]) {
   claim every cell in 0..values.size { @has(cell) or identical(values[cell], (old values)[cell]) }
 
   var by_rank = @stars.map(star => values[star.cell])
   for rank, star in @stars {
     source = faint.to_zero(by_rank[rank])
-    for at, neighbor in star.neighbors { by_rank[neighbor] += star.shares[at] * source }
+    shares = factors.weights[rank].shares
+    for at, neighbor in star.neighbors { by_rank[neighbor] += shares[at] * source }
   }
 
   for rank, star in reverse @stars {
-    var x = by_rank[rank] / star.pivot
-    for at, neighbor in star.neighbors { x += star.shares[at] * by_rank[neighbor] }
+    weights = factors.weights[rank]
+    var x = by_rank[rank] / weights.pivot
+    for at, neighbor in star.neighbors { x += weights.shares[at] * by_rank[neighbor] }
     by_rank[rank] = faint.to_zero(x)
     values[star.cell] = by_rank[rank]
   }

@@ -14,13 +14,12 @@ test "the answer satisfies the equations, for any network in any order" (seed: u
     }
   }
 
-  var solver = Solver.new(order, links)
+  solver = Solver.new(order, links)
   for _ in 0..2 {
     grounds = List.filled_by(size, _ => 0.1 + rng.float())
     sources = List.filled_by(size, _ => rng.float() - 0.5)
     var x = copy sources
-    solver.factor(grounds)
-    solver.solve(edit x)
+    solver.solve(solver.factor(grounds), edit x)
 
     var outflows = List.filled_by(size, cell => grounds[cell] * x[cell])
     for link in links {
@@ -33,10 +32,9 @@ test "the answer satisfies the equations, for any network in any order" (seed: u
 }
 
 test "grounds that would vanish beside the links still count" {
-  var solver = Solver.new([0, 1], [Link { first: 0, second: 1, conductance: 1.0 }])
+  solver = Solver.new([0, 1], [Link { first: 0, second: 1, conductance: 1.0 }])
   var values = [6e-30, 0.0]
-  solver.factor([1e-30, 2e-30])
-  solver.solve(edit values)
+  solver.solve(solver.factor([1e-30, 2e-30]), edit values)
   expect values.all(x => x.is_near(2.0, 1e-15))
 }
 
@@ -47,12 +45,12 @@ test "however weakly cells affect each other, no share or answer is subnormal" (
   var order: List<Cell> = List.filled_by(size, cell => cell)
   rng.shuffle(edit order)
   links = List.filled_by(size - 1, cell => Link { first: cell, second: cell + 1, conductance: 1.0 })
-  var solver = Solver.new(order, links)
-  solver.factor(List.filled(size, (10.0).powi(rng.below(20))))
-  expect not solver.stars.any(star => star.shares.any(is_subnormal))
+  solver = Solver.new(order, links)
+  factors = solver.factor(List.filled(size, (10.0).powi(rng.below(20))))
+  expect not factors.weights.any(weights => weights.shares.any(is_subnormal))
 
   var values = List.filled(size, 0.0)
   values[rng.below(size)] = 1.0
-  solver.solve(edit values)
+  solver.solve(factors, edit values)
   expect not values.any(is_subnormal)
 }
