@@ -51,3 +51,15 @@ test "a cell that allows no explicit step at all is named too" {
 
   panic("the step wasn't refused")
 }
+
+test "a plate that has settled at an edge held at 0 C isn't shown as below freezing" {
+  statements = "edge left held 0; method implicit; step 100; until 10000; probe p r1c1"
+  design = Design.read(unit_text(statements, "AAA"))
+  expect not of(design, Study.run(design)).words().any(word => word == "-0.00")
+}
+
+test "no temperature that rounds to zero is printed with a sign" {
+  text = unit_text("method explicit; step 1; until 1; probe p r1c1; limit ice 0", "A")
+  design = Design.read(text.replace("start 20", "start -0.001"))
+  expect not of(design, Study.run(design)).contains("-0.00")
+}
