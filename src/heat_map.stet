@@ -1,4 +1,5 @@
 // Draws a frame as text, with a character for each cell, so that it lines up with the design's map.
+import ./degrees
 import ./frame { Frame }
 import ./nanos
 import ./plate { Plate }
@@ -22,7 +23,7 @@ pub fn draw(plate: Plate, frame: Frame) -> Text {
   (low, high) = (frame.temperature(coolest), frame.temperature(hottest))
   scale = Scale { coolest: low, band: max((high - low) / F64(shades.size), narrowest_band) }
 
-  range = "{low.to_fixed(2)} to {high.to_fixed(2)} C, hottest at {plate.describe(hottest)}"
+  range = "{degrees.text(low)} to {degrees.text(high)} C, hottest at {plate.describe(hottest)}"
   "Heat map at {nanos.text(frame.time)} s: {range}\n"
     + picture(plate, frame, scale)
     + key(scale, high)
@@ -56,7 +57,7 @@ fn ruler(columns: Size) -> Text {
 
 fn key(scale: Scale, hottest: F64) -> Text {
   entries = List.filled_by(scale.shade(hottest) + 1, shade => {
-    "[{Char(shades[shade])}] {(scale.coolest + F64(shade) * scale.band).to_fixed(2)}"
+    "[{Char(shades[shade])}] {degrees.text(scale.coolest + F64(shade) * scale.band)}"
   })
 
   "  from " + entries.chunks(5).map(line => line.join("  ")).join("\n       ") + "\n"

@@ -1,4 +1,5 @@
 // Words what happened to one limit.
+import ./degrees
 import ./grid { Grid }
 import ./limits { Crossing, Overheating, Watch }
 import ./nanos
@@ -11,7 +12,7 @@ const cells_per_line = 10
 pub fn of(plate: Plate, watch: Watch) -> Text {
   title = "Limit {watch.limit.name} ({watch.limit.temperature} C)"
   peak = watch.peak
-  peak_line = "  Peak of {peak.temperature.to_fixed(2)} C at {nanos.text(peak.time)} s "
+  peak_line = "  Peak of {degrees.text(peak.temperature)} C at {nanos.text(peak.time)} s "
     + "in {plate.describe(peak.cell)}\n"
   crossing = watch.crossing else return "{title}: never crossed\n{peak_line}"
 

@@ -1,6 +1,7 @@
 // Words a study's results.
 import printf
 import unicode
+import ./degrees
 import ./design { Design }
 import ./explicit { StepBound }
 import ./grid { Side }
@@ -49,7 +50,7 @@ fn probe_section(design: Design, samples: [Sample]) -> Text {
 
   for sample in samples {
     time: List<Text> = ["  {nanos.text(sample.time)}"]
-    rows.push(time + sample.temperatures.map(temperature => temperature.to_fixed(2)))
+    rows.push(time + sample.temperatures.map(temperature => degrees.text(temperature)))
   }
 
   "Probes (C)\n" + unicode.format_table(rows, List.filled(rows[0].size, unicode.Align.right))
