@@ -76,7 +76,8 @@ values that the report is written from. The rules are numbered as in NOTES.md.
    - Proved: each pair of solid neighbors has exactly one link, whose conductance is positive, and no
      other cells are linked. Each solid cell has one heat capacity, and one contact with each held or
      cooled edge that it's on. Every explicit step crosses each link and contact once, takes from one
-     cell the same watts that it gives to the other, and warms each cell by its total.
+     cell the same watts that it gives to the other, and warms each cell by its total, except
+     that a rise under 1e-150 degrees counts as none.
    - Only tested: the formulas for conductances and capacities, the implicit method's temperatures,
      and that the ledger balances.
 3. **Cutouts.**
@@ -99,9 +100,10 @@ values that the report is written from. The rules are numbered as in NOTES.md.
      when and where it says. It's also only tested that solid cells' temperatures stay finite, and one
      that isn't a number would never count as over.
 6. **Heaters.**
-   - Proved: no step goes past a heater's switch. Each step adds to a heater's line of the ledger the
+   - Proved: no step goes past a heater's switch. Each step adds to a heater's running total the
      timetable's power times the step's length.
-   - Only tested: that the heater's cells get that power, in equal shares.
+   - Only tested: that the total starts at zero and is the one in the ledger, turning a step's length
+     into seconds, and that the heater's cells get that power, in equal shares.
 
 Also only tested: reading designs, which includes finding a limit's cells, and probes, heat maps and
 all that's printed. Temperatures are compared with textbook solutions. Random plates, with several
@@ -110,4 +112,4 @@ regions, probes, heat maps' temperatures and each line of the ledger.
 
 The ledger's entries are counted separately, and its last line shows what rounding has left over.
 That's tested to be under a billionth of the total, in short runs of small plates over the whole
-range of sizes that's accepted.
+range of sizes that's accepted, with heaters of at least 1e-12 W.
