@@ -1,6 +1,19 @@
 # Notes
 
 ## Open questions
+- Should a held or cooled edge that touches only cutouts be refused? Today it does nothing, without
+  a word. With a column of cutouts down the left, `edge left held 500` leaves the plate at its
+  starting temperature, and a limit of 100 is "never crossed".
+- Should every region that was ever overheated be listed? Today they're listed at two times only, so
+  a smaller hot spot that comes later is in no list, even if it stays over the limit to the end.
+- Should a limit apply to an edge's surface? Today it's checked at the centers of cells, so a plate
+  with an edge held at 105 can have a limit of 100 "never crossed".
+- Should `limit ... in A` cover a heater that's made of A? Today it doesn't, unless the heater's
+  letter is given too, and the heater is usually the hottest part of that material.
+- Should a `#` in the map be refused? Today it starts a comment there too, so a wall that's drawn
+  with it down a whole column cuts off the plate to its right, and a row of it is skipped.
+- Should a crossing's time be finer in a long step? Today one at 0.35 s in a step of 100 s is printed
+  as 0 s, the same as for a plate that starts over its limit.
 - Should the plate's two flat faces lose heat to the air? The spec names only edges, so the faces
   are insulated. A real, thin plate in open air runs cooler than this program says.
 - Is the rim of a cutout an edge? The spec says that cutouts never carry heat, so a rim is insulated,
@@ -29,7 +42,7 @@
   may decide.
 - A region is made of a limit's own cells that share faces. Regions are listed for the end of the
   step that crossed the limit, and for the first time that the most cells were over it.
-- `limit ... in A` doesn't cover a heater made of A, unless its letter is given too.
+- Blank lines in the map are skipped, so the rows on either side of one touch.
 - A heater's cells share its power equally. A power can't be negative, or for a heater that isn't on
   the map. A switch after the end has no effect, but a heat map after the end is refused.
 - Heat that comes in at an edge counts as added, and heat that goes out as lost. Stored energy is
