@@ -85,6 +85,13 @@ fn Stepper.solve_above(
   heating: [F64],
   seconds: F64,
 ) {
+  claim every cell in 0..rises.size {
+    @solves_for(cell)
+      or network.has_node(cell)
+      or network.contacts.any(contact => contact.cell == cell)
+      or identical(rises[cell], (old rises)[cell])
+  }
+
   // Each rise becomes its cell's source, which the solver turns into the answer.
   for node in network.nodes {
     rises[node.cell] = node.capacity / seconds * (rises[node.cell] - base) + heating[node.cell]
