@@ -126,3 +126,141 @@ test "a crossing isn't printed as before its heater came on, or after the run en
     expect run_command("-", input: input).stdout.contains("first crossed at {seconds} s in r1c1")
   })
 }
+
+// Eight explicit steps of an alloy plate. The statements start on line 6.
+fn alloy_text(statements: Str, rest: Str) -> Text {
+  """
+    cell 1 1
+    thickness 1
+    start 20
+    cutout .
+    material a alloy conductivity 1 density 1 specific-heat 1
+    {statements.replace("; ", "\n")}
+    method explicit
+    step 0.125
+    until 1
+    {rest}
+
+    """
+}
+
+fn two_heaters_text(powers: Str, row: Str) -> Text {
+  heaters = "heater H big of a; heater J small of a"
+  alloy_text("{heaters}; edge top held 20; {powers}", "limit glue 50\nmap\n{row}")
+}
+
+test "a later, smaller hot spot is listed" with scenarios {
+  input = two_heaters_text("power H 400 at 0; power H 0 at 0.25; power J 200 at 0.75", "HH.J")
+  expected = """
+    A plate of 1 row and 4 columns, run for 1 s in 8 explicit steps
+
+    Limit glue (50 C): first crossed at 0.158 s in r1c1 (big)
+      Peak of 63.75 C at 0.25 s in r1c1 (big)
+      Overheated after the step that crossed it, at 0.25 s:
+        region 1, 2 cells
+          r1c1 r1c2
+      Overheated at any time:
+        region 1, 2 cells
+          r1c1 r1c2
+        region 2, 1 cell
+          r1c4
+
+    Heat map at 1 s: 27.79 to 63.75 C, hottest at r1c4 (small)
+         1
+      1 |.. @|
+      from [.] 27.79  [:] 31.78  [-] 35.78  [=] 39.77  [+] 43.77
+           [*] 47.77  [#] 51.76  [%] 55.76  [@] 59.75
+
+    Energy (J)
+      added                       150
+        by big                    100
+        by small                   50
+      stored                 59.32312
+        in alloy                    0
+        in big               15.57312
+        in small                43.75
+      lost                   90.67688
+        at the top edge      90.67688
+      added - stored - lost         0
+
+    """
+  with_tool(() => {
+    expect run_command("-", input: input) == CommandResult { stdout: expected }
+  })
+}
+
+test "neighbors that were over at different times are in one region" with scenarios {
+  input = two_heaters_text("power H 200 at 0; power H 0 at 0.25; power J 200 at 0.75", "HJa")
+  expected = """
+    A plate of 1 row and 3 columns, run for 1 s in 8 explicit steps
+
+    Limit glue (50 C): first crossed at 0.165 s in r1c1 (big)
+      Peak of 60.63 C at 0.25 s in r1c1 (big)
+      Overheated after the step that crossed it, at 0.25 s:
+        region 1, 1 cell
+          r1c1
+      Overheated at any time:
+        region 1, 2 cells
+          r1c1 r1c2
+
+    Heat map at 1 s: 24.53 to 60.06 C, hottest at r1c2 (small)
+         1
+      1 |.@.|
+      from [.] 24.53  [:] 28.47  [-] 32.42  [=] 36.37  [+] 40.32
+           [*] 44.27  [#] 48.22  [%] 52.17  [@] 56.11
+
+    Energy (J)
+      added                       100
+        by big                     50
+        by small                   50
+      stored                 51.53656
+        in alloy             4.525733
+        in big               6.947172
+        in small             40.06366
+      lost                   48.46344
+        at the top edge      48.46344
+      added - stored - lost         0
+
+    """
+  with_tool(() => {
+    expect run_command("-", input: input) == CommandResult { stdout: expected }
+  })
+}
+
+test "there's no third list if the other two have every cell between them" with scenarios {
+  input = two_heaters_text("power J 200 at 0; power J 0 at 0.25; power H 400 at 0.75", "HH.J")
+  expected = """
+    A plate of 1 row and 4 columns, run for 1 s in 8 explicit steps
+
+    Limit glue (50 C): first crossed at 0.158 s in r1c4 (small)
+      Peak of 63.75 C at 0.25 s in r1c4 (small)
+      Overheated after the step that crossed it, at 0.25 s:
+        region 1, 1 cell
+          r1c4
+      Overheated most widely, at 1 s:
+        region 1, 2 cells
+          r1c1 r1c2
+
+    Heat map at 1 s: 27.79 to 63.75 C, hottest at r1c1 (big)
+         1
+      1 |@@ .|
+      from [.] 27.79  [:] 31.78  [-] 35.78  [=] 39.77  [+] 43.77
+           [*] 47.77  [#] 51.76  [%] 55.76  [@] 59.75
+
+    Energy (J)
+      added                       150
+        by big                    100
+        by small                   50
+      stored                 95.28656
+        in alloy                    0
+        in big                   87.5
+        in small              7.78656
+      lost                   54.71344
+        at the top edge      54.71344
+      added - stored - lost         0
+
+    """
+  with_tool(() => {
+    expect run_command("-", input: input) == CommandResult { stdout: expected }
+  })
+}
