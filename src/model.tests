@@ -6,6 +6,7 @@ import ./explicit { StepBound }
 import ./frame { Frame }
 import ./grid { Cell, Grid }
 import ./ledger { Ledger }
+import ./limit_report
 import ./limits { Watch }
 import ./regions
 import ./study { Sample, Study }
@@ -337,6 +338,7 @@ test "a run agrees with the model, or is refused for a cell that would overshoot
     sketch.check_crossing(history, ceiling, study.watches[at])
     sketch.check_peak(history, ceiling, study.watches[at])
     sketch.check_regions(history, ceiling, study.watches[at])
+    sketch.check_lists(history, ceiling, limit_report.of(design.plate, study.watches[at]))
   }
 
   ledger = study.ledger
@@ -430,6 +432,33 @@ fn Sketch.check_regions(self, history: [Snapshot], ceiling: Ceiling, watch: Watc
     expect overheating.time == history[at].time * nanos_per_tenth
     listed = regions.find(Grid { rows: @map.size, columns: @map[0].size }, overheating.is_over)
     expect listed == @groups(over[at])
+  }
+}
+
+// The regions of each list in a limit's report, as a designer would read them.
+fn printed_lists(grid: Grid, report: Str) -> List<List<List<Cell>>> {
+  report.split_text("  Overheated ").list()[1..].map(list => {
+    list.split_text("    region ")
+      .list()[1..]
+      .map(region => { region.words().filter_map(word => grid.cell_named(word)) })
+  })
+}
+
+fn Sketch.check_lists(self, history: [Snapshot], ceiling: Ceiling, report: Str) {
+  ever_over = @cells_under(ceiling).filter(cell => {
+    passing_time(history, cell, ceiling.temperature + 1e-6) is not none
+  })
+
+  lists = printed_lists(Grid { rows: @map.size, columns: @map[0].size }, report)
+  cells = lists.map(list => list.flat_map(region => region))
+
+  // Each cell that was ever over is in some list. No list has any other cell, or one twice.
+  expect Set.of(cells.flat_map(listed => listed)) == Set.of(ever_over)
+  expect cells.all(listed => Set.of(listed).size == listed.size)
+
+  if report.contains("  Overheated at any time:\n") {
+    expect lists.last() == @groups(ever_over)
+    expect ever_over.any(cell => cells.count(listed => listed.has(cell)) == 1)
   }
 }
 
