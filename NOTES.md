@@ -4,8 +4,6 @@
 - Should a held or cooled edge that touches only cutouts be refused? Today it does nothing, without
   a word. With a column of cutouts down the left, `edge left held 500` leaves the plate at its
   starting temperature, and a limit of 100 is "never crossed".
-- Should every region that was ever overheated be listed? Today they're listed at two times only, so
-  a smaller hot spot that comes later is in no list, even if it stays over the limit to the end.
 - Should a limit apply to an edge's surface? Today it's checked at the centers of cells, so a plate
   with an edge held at 105 can have a limit of 100 "never crossed".
 - Should `limit ... in A` cover a heater that's made of A? Today it doesn't, unless the heater's
@@ -28,6 +26,8 @@
 4. Each overheated region lists every cell in it exactly once.
 5. No crossing of a limit is missed, and the one reported is the first.
 6. A heater gives the energy that its timetable says, however the steps fall.
+7. Every cell that was ever over a limit is in at least one of that limit's lists.
+8. No list has a cell twice, or a cell that was never over that limit.
 
 ## Other rules
 - A cell allows an explicit step of up to its heat capacity over the sum of its faces' conductances,
@@ -42,6 +42,9 @@
   may decide.
 - A region is made of a limit's own cells that share faces. Regions are listed for the end of the
   step that crossed the limit, and for the first time that the most cells were over it.
+- A last list, "Overheated at any time", has the limit's cells that were over it at time 0 or at the
+  end of any step. Those that share a face are in one region, even if they were over at different
+  times. It's printed only if it has a cell that none of the limit's other lists has.
 - Blank lines in the map are skipped, so the rows on either side of one touch.
 - A heater's cells share its power equally. A power can't be negative, or for a heater that isn't on
   the map. A switch after the end has no effect, but a heat map after the end is refused.

@@ -137,6 +137,7 @@ pub type Watch {
   pub readonly peak: Peak,
   pub readonly crossing: Crossing? = none,
   pub readonly widest: Overheating? = none,  // the first time that the most cells were over
+  pub readonly was_ever_over: List<Bool>,    // by cell of the map
   pub readonly seen: ProofOnly<List<Step>> = proof_only([]),
 }
   claim @limit.is_first_of(@seen, @crossing)
@@ -145,8 +146,12 @@ pub type Watch {
     any step in @seen { @limit.is_overheating_in(step.after, widest) }
   }
 
-pub fn Watch.new(take limit: Limit, start: Celsius) -> Watch {
-  Watch { peak: Peak { time: 0, cell: limit.cells[0], temperature: start }, limit }
+pub fn Watch.new(take limit: Limit, start: Celsius, cell_count: Size) -> Watch {
+  Watch {
+    peak: Peak { time: 0, cell: limit.cells[0], temperature: start },
+    was_ever_over: List.filled(cell_count, false),
+    limit,
+  }
 }
 
 pub fn Watch.observe(edit self, step: Step) {
@@ -163,7 +168,10 @@ pub fn Watch.observe(edit self, step: Step) {
   for cell in @limit.cells {
     temperature = step.after.temperature(cell)
     if temperature > @peak.temperature { @peak = Peak { time: step.after.time, cell, temperature } }
-    if @limit.is_over(step.after, cell) { count += 1 }
+    if @limit.is_over(step.after, cell) {
+      count += 1
+      @was_ever_over[cell] = true
+    }
   }
 
   if count > 0 and @crossing is none { @crossing = @limit.first_crossing(step) }

@@ -6,7 +6,8 @@ fn watch(history: List<List<F64>>) -> Watch {
     rises: history[at],
   })
 
-  var watch = Watch.new(Limit { name: "glue", temperature: 50.0, cells: [0, 1, 2] }, 0.0)
+  limit = Limit { name: "glue", temperature: 50.0, cells: [0, 1, 2] }
+  var watch = Watch.new(limit, 0.0, history[0].size)
   for at, after in frames {
     watch.observe(Step { before: frames[max(at - 1, 0)], after })
   }
@@ -40,4 +41,9 @@ test "reaching a limit isn't crossing it, and other cells don't count" {
 
 test "a cell that starts over the limit crosses it at time 0" {
   expect watch([[0.0, 0.0, 51.0], [0.0, 0.0, 0.0]]).crossing?.moment == 0
+}
+
+test "a cell is remembered if it was over only at time 0, or only after the last step" {
+  seen = watch([[51.0, 0.0, 0.0, 99.0], [0.0, 50.0, 0.0, 99.0], [0.0, 0.0, 51.0, 99.0]])
+  expect seen.was_ever_over == [true, false, true, false]
 }

@@ -48,7 +48,8 @@ pub fn Study.run(design: Design) -> Study {
 
   var simulation = Simulation.new(design), steps = 0
   var samples = List<Sample>(), frames = List<Frame>()
-  var watches = design.limits.map(limit => Watch.new(limit, design.plate.start))
+  var watches =
+    design.limits.map(limit => Watch.new(limit, design.plate.start, design.plate.cells.size))
   spec var history = List<Step>()
   loop {
     // The limits have been checked against every step but the latest, which goes on from those.
