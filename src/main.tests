@@ -264,3 +264,11 @@ test "there's no third list if the other two have every cell between them" with 
     expect run_command("-", input: input) == CommandResult { stdout: expected }
   })
 }
+
+test "an edge that touches only cutouts is refused" with scenarios {
+  input = alloy_text("edge left held 500", "limit glue 100\nmap\n.aa\n.aa")
+  with_tool(() => {
+    expect run_command("-", input: input)
+      == refused("line 6: the left side has only cutouts, so this edge would do nothing")
+  })
+}
