@@ -4,6 +4,15 @@ import ./plate { Celsius, Edge, Material, Plate, Positive, Zone, ZoneId }
 import ./sheet { MapRow, Mistake, Sheet, Statement }
 
 pub fn read_plate(sheet: Sheet) -> Plate {
+  // No edge is ignored: each one that's held or cooled has a solid cell to act on.
+  claim if succeeds {
+    every side: Side {
+      result.edge(side) is :insulated or any cell in 0..result.cells.size {
+        result.is_solid(cell) and result.grid.is_on(side, cell)
+      }
+    }
+  }
+
   (cell_width, cell_height) = read_cell_size(sheet.one(:cell))
   thickness = sheet.one(:thickness)
   start = sheet.one(:start)
