@@ -1,9 +1,6 @@
 # Notes
 
 ## Open questions
-- Should a held or cooled edge that touches only cutouts be refused? Today it does nothing, without
-  a word. With a column of cutouts down the left, `edge left held 500` leaves the plate at its
-  starting temperature, and a limit of 100 is "never crossed".
 - Should a limit apply to an edge's surface? Today it's checked at the centers of cells, so a plate
   with an edge held at 105 can have a limit of 100 "never crossed".
 - Should `limit ... in A` cover a heater that's made of A? Today it doesn't, unless the heater's
@@ -45,6 +42,8 @@
 - A last list, "Overheated at any time", has the limit's cells that were over it at time 0 or at the
   end of any step. Those that share a face are in one region, even if they were over at different
   times. It's printed only if it has a cell that none of the limit's other lists has.
+- A held or cooled edge is refused if its side of the map has no solid cell. Of several, the first in
+  the file is named. One solid cell is enough, and `insulated` is always accepted.
 - Blank lines in the map are skipped, so the rows on either side of one touch.
 - A heater's cells share its power equally. A power can't be negative, or for a heater that isn't on
   the map. A switch after the end has no effect, but a heat map after the end is refused.

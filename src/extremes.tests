@@ -1,7 +1,9 @@
 // The ledger has to balance for every design that's accepted, however far apart its numbers are.
 import random { Rng }
 import ./design { Design, Method }
+import ./grid { Side }
 import ./ledger { Ledger }
+import ./samples { has_only_cutouts }
 import ./simulation { StepTooLong }
 import ./study { Study }
 
@@ -32,20 +34,22 @@ fn extreme_text(seed: u32, method: Method) -> Text {
     text.add("specific-heat {size(edit rng)}\n")
   }
 
-  for side in ["left", "right", "top", "bottom"] {
+  (rows, columns) = (rng.between(1, 4), rng.between(1, 4))
+  var letters = List.filled_by(rows * columns, _ => "AABH."[rng.below(5)])
+  letters[rng.below(letters.size)] = 'H'
+  map = letters.chunks(columns).map(row => row.utf8_lossy())
+  for side in Side.all {
+    if has_only_cutouts(side, map) { continue }
     match rng.below(3) {
-      0 => text.add("edge {side} held {temperature(edit rng)}\n")
-      1 => text.add("edge {side} air {temperature(edit rng)} film {size(edit rng)}\n")
+      0 => text.add("edge {side.name} held {temperature(edit rng)}\n")
+      1 => text.add("edge {side.name} air {temperature(edit rng)} film {size(edit rng)}\n")
       else => {}
     }
   }
 
   if rng.chance(0.5) { text.add("power H {size(edit rng)} at 0\n") }
 
-  (rows, columns) = (rng.between(1, 4), rng.between(1, 4))
-  var letters = List.filled_by(rows * columns, _ => "AABH."[rng.below(5)])
-  letters[rng.below(letters.size)] = 'H'
-  text + "map\n" + letters.chunks(columns).map(row => row.utf8_lossy()).join("\n")
+  text + "map\n" + map.join("\n")
 }
 
 fn is_balanced(ledger: Ledger) -> Bool {

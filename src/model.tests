@@ -4,11 +4,12 @@ import random
 import ./design { Design }
 import ./explicit { StepBound }
 import ./frame { Frame }
-import ./grid { Cell, Grid }
+import ./grid { Cell, Grid, Side }
 import ./ledger { Ledger }
 import ./limit_report
 import ./limits { Watch }
 import ./regions
+import ./samples { has_only_cutouts }
 import ./study { Sample, Study }
 
 // Times are in tenths of a second, except that the plate can be looked at in any hundredth.
@@ -106,6 +107,8 @@ fn Sketch.text(self, method: Str) -> Text {
 
     """
   for side, edge in @edges {
+    // Such a side can only be insulated, which is the default. The model finds no face there.
+    if has_only_cutouts(Side.all[side], @map) { continue }
     text.add(match edge {
       :insulated => "edge {sides[side]} insulated\n"
       :held(temperature) => "edge {sides[side]} held {temperature}\n"

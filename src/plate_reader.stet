@@ -25,7 +25,7 @@ pub fn read_plate(sheet: Sheet) -> Plate {
     thickness: positive(thickness, thickness.only_word()),
     zones: legend.zones,
     cells,
-    edges: read_edges(sheet),
+    edges: read_edges(sheet, grid, cells),
     start: celsius(start, start.only_word()),
   }
 }
@@ -132,7 +132,7 @@ fn read_map(rows: [MapRow], legend: Legend) -> (Grid, List<ZoneId?>) {
   (Grid { rows: rows.size, columns }, cells)
 }
 
-fn read_edges(sheet: Sheet) -> [Edge; 4] {
+fn read_edges(sheet: Sheet, grid: Grid, cells: [ZoneId?]) -> [Edge; 4] {
   var edges = [Edge.insulated; 4], given = Set<Side>()
   for statement in sheet.all(:edge) {
     edge: Edge = match statement.words {
@@ -147,9 +147,21 @@ fn read_edges(sheet: Sheet) -> [Edge; 4] {
     side =
       Side.from_name(name) else fail statement.mistake("'{name}' isn't left, right, top or bottom")
     if given.has(side) { fail statement.mistake("the {name} edge is given twice") }
+    if edge is not :insulated and not has_solid_on(side, grid, cells) {
+      fail statement.mistake("the {name} side has only cutouts, so this edge would do nothing")
+    }
+
     given.add(side)
     edges[Int(side)] = edge
   }
 
   edges
+}
+
+fn has_solid_on(side: Side, grid: Grid, cells: [ZoneId?]) -> Bool {
+  for cell, zone in cells {
+    if zone is not none and grid.is_on(side, cell) { return true }
+  }
+
+  false
 }

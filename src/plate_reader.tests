@@ -1,5 +1,5 @@
 import random
-import ./samples { unit_text }
+import ./samples { has_only_cutouts, unit_text }
 
 const sample = """
   cell 0.01 0.02
@@ -68,29 +68,19 @@ test "each side has one edge" {
   expect mistake_after(" film 30", "").starts_with("line 8: expected 'edge SIDE")
 }
 
-fn letters_along(side: Side, rows: [List<u8>]) -> List<u8> {
-  match side {
-    :left => rows.map(row => row[0])
-    :right => rows.map(row => row[row.size - 1])
-    :top => rows[0]
-    :bottom => rows[rows.size - 1]
-  }
-}
-
 test "a plate is refused just for its first held or cooled edge with no solid cell" (seed: u32) {
   var rng = random.new(seed)
   (height, width) = (rng.between(1, 4), rng.between(1, 4))
   var rows = List.filled_by(height, _ => List.filled_by(width, _ => "AH......"[rng.below(8)]))
   rows[rng.below(height)][rng.below(width)] = 'B'
+  map = rows.map(row => row.utf8_lossy())
   var sides = copy Side.all
   rng.shuffle(edit sides)
   edges = sides.map(side => (side, ["insulated", "held 20", "air 90 film 5"][rng.below(3)]))
-  idle = edges.find_where(((side, kind)) => {
-    kind != "insulated" and letters_along(side, rows).all(letter => letter == '.')
-  })
+  idle = edges.find_where(((side, kind)) => { kind != "insulated" and has_only_cutouts(side, map) })
 
   statements = edges.map(((side, kind)) => "edge {side.name} {kind}").join("; ")
-  text = unit_text(statements, rows.map(row => row.utf8_lossy()).join(" "))
+  text = unit_text(statements, map.join(" "))
   _ = read_plate(Sheet.read(text)) catch mistake {
     at = idle else panic("refused for no reason: {mistake.message}")
     expect mistake.line == 8 + at

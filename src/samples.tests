@@ -1,4 +1,5 @@
 // Small designs for the tests, with numbers that are easy to check by hand.
+import ./grid { Side }
 import ./plate { Plate }
 import ./plate_reader { read_plate }
 import ./sheet { Sheet }
@@ -21,6 +22,15 @@ pub fn unit_text(statements: Str, rows: Str) -> Text {
 
 pub fn unit_plate(statements: Str, rows: Str) -> Plate {
   read_plate(Sheet.read(unit_text(statements, rows)))
+}
+
+pub fn has_only_cutouts(side: Side, map: [Text]) -> Bool {
+  match side {
+    :left => map.all(row => row.starts_with("."))
+    :right => map.all(row => row.ends_with("."))
+    :top => map[0].bytes.all(letter => letter == '.')
+    :bottom => map[map.size - 1].bytes.all(letter => letter == '.')
+  }
 }
 
 // Arithmetic on such a number is many times slower than on any other.
