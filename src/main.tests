@@ -272,3 +272,52 @@ test "an edge that touches only cutouts is refused" with scenarios {
       == refused("line 6: the left side has only cutouts, so this edge would do nothing")
   })
 }
+
+test "a wall that's drawn with # is refused" with scenarios {
+  (rows, line) = each(("aa#aa\naa#aa", 12), ("aa\n##\naa", 13))
+  input = alloy_text("edge right held 500", "limit glue 100\nmap\n{rows}")
+  with_tool(() => {
+    expect run_command("-", input: input) == refused(
+      "line {line}: '#' is for comments and can't be a letter. "
+        + "In the map, write a comment as '# note', with a space between it and a row."
+    )
+  })
+}
+
+test "the map can have comments, and one solid cell is enough for an edge" with scenarios {
+  input = alloy_text(
+    "edge left insulated; edge right held 500",
+    "limit glue 100\nmap #the plate\n# the top row\n.aa  # bolt #1\n.a.",
+  )
+  expected = """
+    A plate of 2 rows and 3 columns, run for 1 s in 8 explicit steps
+
+    Limit glue (100 C): first crossed at 0.083 s in r1c3 (alloy)
+      Peak of 361.10 C at 1 s in r1c3 (alloy)
+      Overheated after the step that crossed it, at 0.125 s:
+        region 1, 1 cell
+          r1c3
+      Overheated most widely, at 0.75 s:
+        region 1, 2 cells
+          r1c2 r1c3
+
+    Heat map at 1 s: 61.06 to 361.10 C, hottest at r1c3 (alloy)
+         1
+      1 | -@|
+      2 | . |
+      from [.] 61.06  [:] 94.40  [-] 127.73  [=] 161.07  [+] 194.41
+           [*] 227.75  [#] 261.09  [%] 294.42  [@] 327.76
+
+    Energy (J)
+      added                  514.0606
+        at the right edge    514.0606
+      stored                 514.0606
+        in alloy             514.0606
+      lost                          0
+      added - stored - lost         0
+
+    """
+  with_tool(() => {
+    expect run_command("-", input: input) == CommandResult { stdout: expected }
+  })
+}
