@@ -15,3 +15,43 @@ expect mistake_in("start 20 C") == "line 1: expected 'start TEMPERATURE'"
 expect mistake_in("map AAA") == "line 1: 'map' goes on a line of its own"
 expect mistake_in("strat 20").starts_with("line 1: 'strat' isn't one of cell, thickness, start, ")
 expect mistake_in("start \u{1b}[2J") == "line 1: there's a control character in this line"
+
+// Every line of up to five of these characters.
+fn short_lines() -> List<Text> {
+  var lines: List<Text> = [""]
+  for _ in 0..5 {
+    lines = [""] + lines.flat_map(line => ["a", "#", " ", "\t"].map(end => line + end))
+  }
+
+  lines
+}
+
+fn comment_start(line: Str) -> Int? {
+  padded = " {line}"
+  ["# ", "#\t"]
+    .flat_map(mark => [" {mark}", "\t{mark}"])
+    .filter_map(mark => padded.find_bytes(mark))
+    .min()
+}
+
+test "all that's drawn before a comment in the map is kept, unless it has a # and is refused" {
+  ending = each("", "\n", "\r\n")
+  for line in short_lines() {
+    drawn = line[..comment_start(line) else line.size].trim_end()
+    sheet = Sheet.read("map\n{line}{ending}") catch mistake {
+      expect drawn.has('#') and mistake.line == 2
+      continue
+    }
+
+    expect not drawn.has('#')
+    expect sheet.map.map(row => row.letters) == if drawn.is_empty() { [] } else { ["{drawn}"] }
+  }
+}
+
+test "up to and on the map's own line, any # starts a comment" {
+  for line in short_lines() {
+    sheet = Sheet.read("#{line}\nstart 20#{line}\nmap#{line}\naa")
+    expect sheet.statements == [Statement { line: 2, keyword: :start, words: ["20"] }]
+    expect sheet.map == [MapRow { line: 4, letters: "aa" }]
+  }
+}
