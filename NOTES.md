@@ -5,8 +5,6 @@
   with an edge held at 105 can have a limit of 100 "never crossed".
 - Should `limit ... in A` cover a heater that's made of A? Today it doesn't, unless the heater's
   letter is given too, and the heater is usually the hottest part of that material.
-- Should a `#` in the map be refused? Today it starts a comment there too, so a wall that's drawn
-  with it down a whole column cuts off the plate to its right, and a row of it is skipped.
 - Should a crossing's time be finer in a long step? Today one at 0.35 s in a step of 100 s is printed
   as 0 s, the same as for a plate that starts over its limit.
 - Should the plate's two flat faces lose heat to the air? The spec names only edges, so the faces

@@ -33,9 +33,12 @@ read, and 3 if output was lost.
     HC..CC
     CCCCCC
 
-Statements come in any order, and the map comes last. `#` starts a comment. Units are meters,
-seconds, watts, kilograms and degrees Celsius. `r2c6` is the cell in row 2 and column 6, counting
-from 1 at the top left. A letter is any visible ASCII character but `#`.
+Statements come in any order, and the map comes last. Units are meters, seconds, watts, kilograms
+and degrees Celsius. `r2c6` is the cell in row 2 and column 6, counting from 1 at the top left. A
+letter is any visible ASCII character but `#`.
+
+`#` starts a comment. In the lines after `map`, it has to begin the line or follow a space or tab,
+and also have a space or tab after it. Any other `#` there is refused, unless it's inside a comment.
 
 | Statement | Meaning |
 |-|-|

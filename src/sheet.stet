@@ -34,6 +34,12 @@ pub fn Sheet.read(text: Str) -> Sheet {
   var sheet = Sheet { statements: [], map: [] }, is_in_map = false
   for index, whole_line in text.trim_prefix("\u{feff}").lines() {
     line = index + 1
+    if is_in_map and has_drawn_hash(whole_line) {
+      message = "'#' is for comments and can't be a letter. "
+        + "In the map, write a comment as '# note', with a space between it and a row."
+      fail Mistake { line, message }
+    }
+
     content = whole_line.cut('#').0.trim_end()
     if content.is_blank() { continue }
 
@@ -47,6 +53,13 @@ pub fn Sheet.read(text: Str) -> Sheet {
   }
 
   sheet
+}
+
+// A '#' in the map may have been meant as a cell, so it starts a comment only if it stands apart.
+fn has_drawn_hash(line: Str) -> Bool {
+  (before, some(after)) = line.cut('#') else return false
+  stands_apart = before.bytes.last() is none | some(' ' | '\t') and after.get(0) is some(' ' | '\t')
+  not stands_apart
 }
 
 fn read_statement(line: Int, content: Str) -> Statement {
