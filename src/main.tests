@@ -321,3 +321,37 @@ test "the map can have comments, and one solid cell is enough for an edge" with 
     expect run_command("-", input: input) == CommandResult { stdout: expected }
   })
 }
+
+test "a lone carriage return ends a comment" with scenarios {
+  input = alloy_text("edge left held 500", "# the glue softens\rlimit glue 100\nmap\naa")
+  expected = """
+    A plate of 1 row and 2 columns, run for 1 s in 8 explicit steps
+
+    Limit glue (100 C): first crossed at 0.083 s in r1c1 (alloy)
+      Peak of 366.58 C at 1 s in r1c1 (alloy)
+      Overheated after the step that crossed it, at 0.125 s:
+        region 1, 1 cell
+          r1c1
+      Overheated most widely, at 0.625 s:
+        region 1, 2 cells
+          r1c1 r1c2
+
+    Heat map at 1 s: 185.81 to 366.58 C, hottest at r1c1 (alloy)
+         1
+      1 |@.|
+      from [.] 185.81  [:] 205.90  [-] 225.98  [=] 246.07  [+] 266.15
+           [*] 286.24  [#] 306.33  [%] 326.41  [@] 346.50
+
+    Energy (J)
+      added                  512.3941
+        at the left edge     512.3941
+      stored                 512.3941
+        in alloy             512.3941
+      lost                          0
+      added - stored - lost         0
+
+    """
+  with_tool(() => {
+    expect run_command("-", input: input) == CommandResult { stdout: expected }
+  })
+}
