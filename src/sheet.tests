@@ -55,3 +55,38 @@ test "up to and on the map's own line, any # starts a comment" {
     expect sheet.map == [MapRow { line: 4, letters: "aa" }]
   }
 }
+
+table Ending | characters: Str {
+  lf         | "\n"
+  cr_lf      | "\r\n"
+  cr         | "\r"
+}
+
+table Line  | content: Str {
+  blank     | ""
+  comment   | "# a note"
+  statement | "start 20"
+  noted     | "start 30 # a note"
+  map       | "map"
+  bare_hash | "#"
+}
+
+// The statements and rows with their line numbers, or else the mistake.
+fn reading(text: Str) -> Text {
+  sheet = Sheet.read(text) catch mistake { return mistake.describe() }
+  "{sheet.statements} {sheet.map}"
+}
+
+test "a design reads the same, however each of its lines ends" (lines: List<(Line, Ending)>) {
+  var mixed = "", plain = ""
+  for (line, ending) in lines {
+    // After a CR, a blank line's LF would only finish that ending.
+    is_same_line = mixed.ends_with("\r") and line is :blank and ending is :lf
+    mixed.add("{line.content}{ending.characters}")
+    if not is_same_line { plain.add("{line.content}\n") }
+  }
+
+  expect reading(mixed) == reading(plain)
+}
+
+expect mistake_in("start 1\r\r\n\n\rstart 2\r") == "line 5: 'start' is already on line 1"
