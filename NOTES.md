@@ -42,6 +42,8 @@
   times. It's printed only if it has a cell that none of the limit's other lists has.
 - A held or cooled edge is refused if its side of the map has no solid cell. Of several, the first in
   the file is named. One solid cell is enough, and `insulated` is always accepted.
+- A line ends at a line feed, a carriage return, or a carriage return and line feed together. Each
+  counts as one line for line numbers.
 - Blank lines in the map are skipped, so the rows on either side of one touch.
 - A heater's cells share its power equally. A power can't be negative, or for a heater that isn't on
   the map. A switch after the end has no effect, but a heat map after the end is refused.

@@ -31,8 +31,9 @@ pub data MapRow { line: Int, letters: Text }
 pub type Sheet { statements: List<Statement>, pub readonly map: List<MapRow> }
 
 pub fn Sheet.read(text: Str) -> Sheet {
+  with_line_feeds = text.replace("\r\n", "\n").replace("\r", "\n")
   var sheet = Sheet { statements: [], map: [] }, is_in_map = false
-  for index, whole_line in text.trim_prefix("\u{feff}").lines() {
+  for index, whole_line in with_line_feeds.trim_prefix("\u{feff}").lines() {
     line = index + 1
     if is_in_map and has_drawn_hash(whole_line) {
       message = "'#' is for comments and can't be a letter. "
