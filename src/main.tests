@@ -355,3 +355,13 @@ test "a lone carriage return ends a comment" with scenarios {
     expect run_command("-", input: input) == CommandResult { stdout: expected }
   })
 }
+
+// A float can't tell the second of these from 0.
+test "a heater that's too weak for the ledger to balance is refused" with scenarios {
+  watts = each("1e-200", "1e-400")
+  input = alloy_text("heater H big of a; power H {watts} at 0", "map\nHa")
+  with_tool(() => {
+    expect run_command("-", input: input)
+      == refused("line 7: {watts} isn't 0 or a power from 1e-12 to 1e12")
+  })
+}
