@@ -69,6 +69,34 @@ test "the ledger balances to a billionth, over the whole range of sizes" (
   expect is_balanced(study.ledger)
 }
 
+// With no edges, nothing larger can hide the heater's energy.
+test "a heater's energy is all stored, however weak it is, unless its power is refused" (
+  seed: u32,
+  method: Method,
+) {
+  var rng = random.new(seed)
+  exponent = if rng.chance(0.5) { rng.between(-14, -10) } else { rng.between(-400, 12) }
+  pulse = if rng.chance(0.5) { "power H 0 at 1e-9\n" } else { "" }
+  whole = extreme_text(seed, method)
+  others = whole.lines().filter(line => {
+    not line.starts_with("edge") and not line.starts_with("power")
+  })
+
+  text = "power H 1e{exponent} at 0\n{pulse}{others.join("\n")}"
+  design = Design.read(text) catch mistake {
+    expect exponent < -12 and mistake.line == 1
+    return
+  }
+
+  study = Study.run(design) catch StepTooLong(_) {
+    expect method is :explicit
+    return
+  }
+
+  expect study.ledger.stored() > 0.0 and is_balanced(study.ledger)
+  expect exponent >= -12
+}
+
 // The air takes 1e-12 W/K from each of two cells, which are at 1e12 degrees for a millisecond.
 test "a trickle of heat through a plate that's at its edge's temperature is counted" {
   text = """
