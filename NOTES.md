@@ -52,5 +52,6 @@
 - A rise of less than 1e-150 degrees from the starting temperature counts as none, so a plate that
   has cooled comes exactly to rest.
 - Each heat map has its own scale, from its coolest cell to its hottest. Cutouts are blank.
-- Times are whole nanoseconds, up to 1e9 s. Sizes and properties are from 1e-12 to 1e12, and
-  temperatures and powers at most 1e12. Anything else is refused, with its line number.
+- Times are whole nanoseconds, up to 1e9 s. Sizes and properties are from 1e-12 to 1e12, a power is
+  0 or in that same range, and temperatures are at most 1e12. Anything else is refused, with its line
+  number.

@@ -51,7 +51,7 @@ and also have a space or tab after it. Any other `#` there is refused, unless it
 | `edge SIDE insulated` | The default. The sides are `left`, `right`, `top` and `bottom`. |
 | `edge SIDE held TEMPERATURE` | That side's outer surface stays at the temperature. |
 | `edge SIDE air TEMPERATURE film H` | Air cools that side, with a film coefficient in W/(m² K). |
-| `power HEATER-LETTER WATTS at SECONDS` | The heater's total power from then on. It's off at first. |
+| `power HEATER-LETTER WATTS at SECONDS` | The heater's total power from then on: 0, or from 1e-12 to 1e12. It's off at first. |
 | `method explicit` or `method implicit` | Forward or backward Euler. Required. |
 | `step SECONDS`, `until SECONDS` | The longest step, and when the run ends. Required. |
 | `limit NAME TEMPERATURE [in LETTERS]` | A highest temperature, for the whole plate or for cells drawn with those letters, as in `in CH`. |
@@ -115,4 +115,4 @@ regions, probes, heat maps' temperatures and each line of the ledger.
 
 The ledger's entries are counted separately, and its last line shows what rounding has left over.
 That's tested to be under a billionth of the total, in short runs of small plates over the whole
-range of sizes that's accepted, with heaters of at least 1e-12 W.
+range of sizes and powers that's accepted.

@@ -77,9 +77,18 @@ fn read_switch(statement: Statement, plate: Plate) -> Switch {
   heater = plate.zones.find_where(zone => zone.letter == letter and zone.is_heater)
     else fail statement.mistake("'{letter}' isn't a heater's letter")
   if not plate.cells.has(heater) { fail statement.mistake("'{letter}' isn't on the map") }
-  watts = Watts.of(statement.number(power))
-    else fail statement.mistake("{power} isn't a power from 0 to 1e12")
+  watts = read_watts(statement, power)
   Switch { time: read_time(statement, time), heater, watts }
+}
+
+fn read_watts(statement: Statement, word: Str) -> Watts {
+  number = statement.number(word)
+
+  // A number that's too small for a float is read as 0, so only its digits show that it isn't.
+  has_vanished =
+    number == 0.0 and word.lower_ascii().cut('e').0.bytes.any(byte => byte is '1'..='9')
+  if Watts.of(number) is some(watts) and not has_vanished { return watts }
+  fail statement.mistake("{word} isn't 0 or a power from 1e-12 to 1e12")
 }
 
 fn read_limits(sheet: Sheet, plate: Plate) -> List<Limit> {

@@ -21,11 +21,22 @@ test "a timetable is put in order" {
 test "a timetable that can't be followed is refused" {
   expect mistake_in("power A 1 at 0") == "line 8: 'A' isn't a heater's letter"
   expect mistake_in("power J 1 at 0; heater J spare of A") == "line 8: 'J' isn't on the map"
-  expect mistake_in("power H -1 at 0") == "line 8: -1 isn't a power from 0 to 1e12"
+  expect mistake_in("power H -1 at 0") == "line 8: -1 isn't 0 or a power from 1e-12 to 1e12"
   expect mistake_in("power H 1 at -1")
     == "line 8: '-1' isn't from 0 to 1e9 seconds, in whole nanoseconds"
   expect mistake_in("power H 1 at 2; power H 3 at 2.0")
     == "line 9: this heater already has a power at 2 s"
+}
+
+test "a power is 0, however that's written, or from 1e-12 to 1e12" {
+  for watts in ["0", "-0", "0.000", "0e5", "0E-400", "1e-12", "0.000000000001", "1e12"] {
+    expect mistake_in("power H {watts} at 0") == "none"
+  }
+
+  for watts in ["9.99e-13", "5e-324", "1E-400", "-1e-400", "0.{"0".repeat(400)}1", "1.1e12"] {
+    expect mistake_in("power H {watts} at 0")
+      == "line 8: {watts} isn't 0 or a power from 1e-12 to 1e12"
+  }
 }
 
 test "a probe needs a solid cell and a name of its own" {

@@ -71,17 +71,18 @@ test "a plate that has cooled back to its starting temperature comes exactly to 
   expect ledger.stored() == 0.0 and ledger.lost().is_near(16.0, 1e-12)
 }
 
-// Heat fades both with time and with distance from its heater.
+// Heat fades both with time and with distance. An edge can be far fainter than any heater.
 test "however faint the heat, no step leaves a rise subnormal" (
   method: Method,
   faintness: u8,
   shortness: u8,
   length: u8,
 ) {
-  pulse = "power H 1e-{Int(faintness) + 60} at 0; power H 0 at 1e-9"
+  source = each("power H 1e-12 at 0; power H 0 at 1e-9", "edge left held 1e-{Int(faintness) + 60}")
   exponent = 1 + shortness % 9
   timing = "method {method.name}; step 2e-{exponent}; until 100e-{exponent}"
-  design = Design.read(unit_text("{pulse}; {timing}; edge top held 20", "H" + "A".repeat(length)))
+  text = unit_text("{source}; {timing}; edge top held 0", "H" + "A".repeat(length))
+  design = Design.read(text.replace("start 20", "start 0"))
   var simulation = Simulation.new(design)
   while not simulation.is_finished() {
     simulation.step()

@@ -2,7 +2,9 @@
 import ./nanos { Interval, Nanos }
 import ./plate { ZoneId }
 
-pub type Watts = F64 where 0.0 <= it <= 1e12
+// Even in a nanosecond, the weakest heater warms the heaviest plate by far more than the faintest
+// rise that counts, so its energy isn't dropped from the ledger.
+pub type Watts = F64 where it == 0.0 or 1e-12 <= it <= 1e12
 
 // From `time` on, the heater's cells share these watts.
 pub data Switch { time: Nanos, heater: ZoneId, watts: Watts }
