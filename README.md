@@ -68,8 +68,8 @@ For an irregular timetable, put the switches on multiples of the step.
 
 ## What's proved, and what's tested
 
-The proofs are about calls that return. They start from a design that has been read, and stop at the
-values that the report is written from. The rules are numbered as in NOTES.md.
+The proofs are about calls that return. Those of the rules below start from a design that has been
+read, and stop at the values that the report is written from. They're numbered as in NOTES.md.
 
 1. **Steps that are too long.**
    - Proved: a run is refused exactly when it's explicit and its step is over some solid cell's
@@ -107,11 +107,21 @@ values that the report is written from. The rules are numbered as in NOTES.md.
      timetable's power times the step's length.
    - Only tested: that the total starts at zero and is the one in the ledger, turning a step's length
      into seconds, and that the heater's cells get that power, in equal shares.
+7. **No hot spot is left out.**
+   - Proved: each of a limit's cells that was over it at time 0, or after any step, is in at least one
+     of the lists that are chosen for its report.
+   - Only tested: that the "at any time" list is left out when the others have every cell, and that
+     it repeats their cells when it's there.
+8. **No false hot spot.**
+   - Proved: none of those lists has any other cell. By rule 4, its regions have each cell once.
 
-Also only tested: reading designs, which includes finding a limit's cells, and probes, heat maps and
-all that's printed. Temperatures are compared with textbook solutions. Random plates, with several
-limits and two heaters, are compared with an independent model on their refusals, crossings, peaks,
-regions, probes, heat maps' temperatures and each line of the ledger.
+One thing is proved of reading a design: each held or cooled edge that's accepted has a solid cell on
+its side.
+
+Also only tested: the rest of reading designs, which includes finding a limit's cells, and probes,
+heat maps and all that's printed. Temperatures are compared with textbook solutions. Random plates,
+with several limits and two heaters, are compared with an independent model on their refusals,
+crossings, peaks, regions, printed lists, probes, heat maps' temperatures and each line of the ledger.
 
 The ledger's entries are counted separately, and its last line shows what rounding has left over.
 That's tested to be under a billionth of the total, in short runs of small plates over the whole

@@ -1,6 +1,6 @@
 // Words what happened to one limit.
 import ./degrees
-import ./grid { Grid }
+import ./grid { Cell, Grid }
 import ./limits { Crossing, Overheating, Watch }
 import ./nanos
 import ./picos
@@ -35,6 +35,12 @@ fn Listing.of(when: Str, overheating: Overheating) -> Listing {
 }
 
 fn listings(watch: Watch) -> List<Listing> {
+  // Every cell that was ever over the limit is in some list, and no list has any other cell.
+  claim every cell: Cell {
+    watch.limit.was_over_in(watch.seen, cell)
+      == any listing in result { listing.is_over.get(cell) == true }
+  }
+
   crossing = watch.crossing else return []
   var found: List<Listing> = [Listing.of("after the step that crossed it", crossing.overheating)]
   if watch.widest is some(widest) and widest.time != crossing.overheating.time {

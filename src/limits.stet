@@ -130,6 +130,12 @@ spec fn Limit.never_exceeds(self, steps: [Step], temperature: F64) -> Bool {
   }
 }
 
+// The cell is one of the limit's own, and ended one of these steps over it.
+pub spec fn Limit.was_over_in(self, steps: [Step], cell: Cell) -> Bool {
+  @cells.has(cell)
+    and any step in steps { cell < step.after.rises.size and @is_over(step.after, cell) }
+}
+
 pub data Peak { time: Nanos, cell: Cell, temperature: F64 }
 
 pub type Watch {
@@ -144,6 +150,9 @@ pub type Watch {
   claim @limit.never_exceeds(@seen, @peak.temperature)
   claim if @widest is some(widest) {
     any step in @seen { @limit.is_overheating_in(step.after, widest) }
+  }
+  claim every cell: Cell {
+    (@was_ever_over.get(cell) == true) == @limit.was_over_in(@seen, cell)
   }
 
 pub fn Watch.new(take limit: Limit, start: Celsius, cell_count: Size) -> Watch {
@@ -165,7 +174,13 @@ pub fn Watch.observe(edit self, step: Step) {
   claim identical(@seen, old @seen + [step]) and identical(@limit, old @limit)
 
   var count = 0
-  for cell in @limit.cells {
+  for at, cell in @limit.cells {
+    invariant every other: Cell {
+      (@was_ever_over.get(other) == true)
+        == ((old @was_ever_over).get(other) == true
+          or (@limit.cells[..at].has(other) and @limit.is_over(step.after, other)))
+    }
+
     temperature = step.after.temperature(cell)
     if temperature > @peak.temperature { @peak = Peak { time: step.after.time, cell, temperature } }
     if @limit.is_over(step.after, cell) {
