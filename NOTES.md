@@ -1,17 +1,9 @@
 # Notes
 
 ## Open questions
-- Should a limit apply to an edge's surface? Today it's checked at the centers of cells, so a plate
-  with an edge held at 105 can have a limit of 100 "never crossed".
-- Should `limit ... in A` cover a heater that's made of A? Today it doesn't, unless the heater's
-  letter is given too, and the heater is usually the hottest part of that material.
-- Should a crossing's time be finer in a long step? Today one at 0.35 s in a step of 100 s is printed
-  as 0 s, the same as for a plate that starts over its limit.
-- Should the plate's two flat faces lose heat to the air? The spec names only edges, so the faces
-  are insulated. A real, thin plate in open air runs cooler than this program says.
-- Is the rim of a cutout an edge? The spec says that cutouts never carry heat, so a rim is insulated,
-  even where the cutout opens to the outside. The edges are the four sides of the map.
-- Can a limit be a lowest temperature? The spec speaks of overheating, so every limit is a highest.
+- Should an edge that's almost at the starting temperature be refused, as a very weak heater is? With
+  `start 0` and `edge left held 1e-200`, its rises count as none, so the ledger has 2e-200 J added
+  and nothing stored. It takes a start and an edge that are both extremely near 0 C.
 
 ## Rules that must always hold
 1. An explicit step that is too long for any cell is refused, and that cell is named.
@@ -31,8 +23,6 @@
   interpolated within a step, so asking for them never changes the run.
 - A cell is over a limit when it's more than a millionth of a degree above it. One that starts over
   it crosses at time 0.
-- A crossing's time is rounded to the third digit of its step's length, or to a second if that's
-  finer, but never out of that step.
 - An exact tie between cells goes to the first in reading order. Between mirror-image cells, rounding
   may decide.
 - A region is made of a limit's own cells that share faces. Regions are listed for the end of the

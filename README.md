@@ -59,12 +59,29 @@ and also have a space or tab after it. Any other `#` there is refused, unless it
 | `sample every SECONDS` | How often probes are read. By default, a tenth of the run. |
 | `heatmap at SECONDS` | Draws the plate at that time. With none, it's drawn at the end. |
 
+A side of the map that has only cutouts can't be held or cooled, and such an edge is refused.
+
 The implicit method takes a step of any length, but either method's error grows with the step.
 Halve the step to see whether an answer has settled.
 
 A switch cuts a step short, and each new length of step costs the implicit method as much as tens of
 steps on a large plate. It remembers the last four lengths, so a regular cycle runs at full speed.
 For an irregular timetable, put the switches on multiples of the step.
+
+## Reading the results
+
+A limit that's crossed lists its overheated regions after the step that crossed it, and again when
+the most cells were over, if that's later. If those lists leave out a cell that was ever over, a last
+one, `Overheated at any time:`, has all the cells that ever were.
+
+- Every limit is a highest temperature.
+- Limits are checked at the centers of cells, so an edge's surface can be hotter. With an edge held
+  at 105, a limit of 100 may be "never crossed".
+- `in LETTERS` means the cells drawn with those letters. A heater counts only if its own letter is
+  given, whatever it's made of.
+- A crossing's time is rounded to the third digit of its step's length, or to a second if that's
+  finer, but never out of that step. Shorten the step for a finer one.
+- The plate's flat faces and the rims of cutouts are insulated. The edges are the map's four sides.
 
 ## What's proved, and what's tested
 
@@ -125,4 +142,5 @@ crossings, peaks, regions, printed lists, probes, heat maps' temperatures and ea
 
 The ledger's entries are counted separately, and its last line shows what rounding has left over.
 That's tested to be under a billionth of the total, in short runs of small plates over the whole
-range of sizes and powers that's accepted.
+range of sizes and powers that's accepted. Heat from an edge can go missing if it's too faint to warm
+a cell by 1e-150 degrees in a step (NOTES.md).
