@@ -76,7 +76,7 @@ fn read_switch(statement: Statement, plate: Plate) -> Switch {
   letter = statement.letter(name)
   heater = plate.zones.find_where(zone => zone.letter == letter and zone.is_heater)
     else fail statement.mistake("'{letter}' isn't a heater's letter")
-  if not plate.cells.has(heater) { fail statement.mistake("'{letter}' isn't on the map") }
+  if not plate.cells.has(:solid(heater)) { fail statement.mistake("'{letter}' isn't on the map") }
   watts = read_watts(statement, power)
   Switch { time: read_time(statement, time), heater, watts }
 }

@@ -15,7 +15,7 @@ pub spec fn Frame.has_empty_cutouts(self, plate: Plate) -> Bool {
 pub fn Frame.first(plate: Plate) -> Frame {
   claim result.has_empty_cutouts(plate)
 
-  rises = plate.cells.map(zone => if zone is none { F64.nan() } else { 0.0 })
+  rises = plate.cells.map(content => if content is :cutout(_) { F64.nan() } else { 0.0 })
   Frame { time: 0, start: plate.start, rises }
 }
 

@@ -101,7 +101,7 @@ fn nodes_of(plate: Plate) -> List<Node> {
   volume = plate.cell_width * plate.cell_height * plate.thickness
   var nodes = List<Node>()
   for cell, content in plate.cells {
-    zone = content else continue
+    :solid(zone) = content else continue
     material = plate.zones[zone].material
     nodes.push(Node { cell, zone, capacity: material.density * material.specific_heat * volume })
   }

@@ -18,6 +18,9 @@ pub data Zone { letter: Char, name: Text, material: Material, is_heater: Bool }
 // A position in a plate's `zones`.
 pub type ZoneId = Size
 
+// What a cell of the map is.
+pub type Content = solid(zone: ZoneId) | cutout(letter: Char)
+
 // An air edge's `film` is its heat transfer coefficient, in W/(m^2 K).
 pub type Edge = insulated | held(temperature: Celsius) | air(temperature: Celsius, film: Positive)
 
@@ -27,13 +30,18 @@ pub data Plate {
   cell_height: Positive,
   thickness: Positive,
   zones: List<Zone>,
-  cells: List<ZoneId?>,  // A cutout has no zone.
-  edges: [Edge; 4],      // in the order of `Side.all`
-  start: Celsius,        // every cell's temperature at time 0
+  cells: List<Content>,
+  edges: [Edge; 4],  // in the order of `Side.all`
+  start: Celsius,    // every cell's temperature at time 0
 } where cells.size == grid.rows * grid.columns
 
-pub fn Plate.is_solid(self, cell: Cell) -> Bool { cell < @cells.size and @cells[cell] is not none }
-pub fn Plate.zone_at(self, cell: Cell) -> read Zone? { @zones[try @cells[cell]] }
+pub fn Plate.is_solid(self, cell: Cell) -> Bool { cell < @cells.size and @cells[cell] is :solid(_) }
+
+pub fn Plate.zone_at(self, cell: Cell) -> read Zone? {
+  :solid(zone) = @cells[cell] else return none
+  @zones[zone]
+}
+
 pub fn Plate.edge(self, side: Side) -> Edge { @edges[Int(side)] }
 
 pub fn Plate.solid_cells(self) -> List<Cell> {

@@ -1,6 +1,6 @@
 // Reads the statements that describe the part itself, and its map.
 import ./grid { Grid, Side }
-import ./plate { Celsius, Edge, Material, Plate, Positive, Zone, ZoneId }
+import ./plate { Celsius, Content, Edge, Material, Plate, Positive, Zone }
 import ./sheet { MapRow, Mistake, Sheet, Statement }
 
 pub fn read_plate(sheet: Sheet) -> Plate {
@@ -48,16 +48,16 @@ fn read_cell_size(statement: Statement) -> (Positive, Positive) {
   }
 }
 
-// What each letter of the map stands for. A cutout's letter has no zone.
-type Legend { zones: List<Zone> = [], letters: Map<Char, ZoneId?> = Map() }
+// What each letter of the map stands for.
+type Legend { zones: List<Zone> = [], letters: Map<Char, Content> = Map() }
 
-fn Legend.add_letter(edit self, statement: Statement, letter: Char, zone: ZoneId?) {
+fn Legend.add_letter(edit self, statement: Statement, letter: Char, content: Content) {
   if @letters.has(letter) { fail statement.mistake("'{letter}' stands for two things") }
-  @letters[letter] = zone
+  @letters[letter] = content
 }
 
 fn Legend.add_zone(edit self, statement: Statement, take zone: Zone) {
-  @add_letter(statement, zone.letter, @zones.size)
+  @add_letter(statement, zone.letter, :solid(@zones.size))
   if @zones.any(other => other.name == zone.name) {
     fail statement.mistake("two letters are named '{zone.name}'")
   }
@@ -74,7 +74,8 @@ fn read_legend(sheet: Sheet) -> Legend {
   }
 
   for statement in sheet.all(:cutout) {
-    legend.add_letter(statement, statement.letter(statement.only_word()), none)
+    letter = statement.letter(statement.only_word())
+    legend.add_letter(statement, letter, :cutout(letter))
   }
 
   legend
@@ -100,14 +101,14 @@ fn read_heater(statement: Statement, zones: [Zone]) -> Zone {
   Zone { letter: statement.letter(letter), name, material: base.material, is_heater: true }
 }
 
-fn read_map(rows: [MapRow], legend: Legend) -> (Grid, List<ZoneId?>) {
+fn read_map(rows: [MapRow], legend: Legend) -> (Grid, List<Content>) {
   first = rows.first() else fail Mistake {
     line: none,
     message: "the design has to end with 'map' and rows of letters",
   }
 
   columns = first.letters.char_count()
-  var cells = List<ZoneId?>()
+  var cells = List<Content>()
   for row in rows {
     letters = row.letters.char_list()
     if letters.size != columns {
@@ -116,23 +117,23 @@ fn read_map(rows: [MapRow], legend: Legend) -> (Grid, List<ZoneId?>) {
     }
 
     for column, letter in letters {
-      zone = legend.letters.get(letter) else {
+      content = legend.letters.get(letter) else {
         message = "'{letter}' in column {column + 1} isn't a material, a heater or a cutout"
         fail Mistake { line: row.line, message }
       }
 
-      cells.push(zone)
+      cells.push(content)
     }
   }
 
-  if cells.all(zone => zone is none) {
+  if cells.all(content => content is :cutout(_)) {
     fail Mistake { line: first.line, message: "the map has nothing but cutouts" }
   }
 
   (Grid { rows: rows.size, columns }, cells)
 }
 
-fn read_edges(sheet: Sheet, grid: Grid, cells: [ZoneId?]) -> [Edge; 4] {
+fn read_edges(sheet: Sheet, grid: Grid, cells: [Content]) -> [Edge; 4] {
   var edges = [Edge.insulated; 4], given = Set<Side>()
   for statement in sheet.all(:edge) {
     edge: Edge = match statement.words {
@@ -158,9 +159,9 @@ fn read_edges(sheet: Sheet, grid: Grid, cells: [ZoneId?]) -> [Edge; 4] {
   edges
 }
 
-fn has_solid_on(side: Side, grid: Grid, cells: [ZoneId?]) -> Bool {
-  for cell, zone in cells {
-    if zone is not none and grid.is_on(side, cell) { return true }
+fn has_solid_on(side: Side, grid: Grid, cells: [Content]) -> Bool {
+  for cell, content in cells {
+    if content is :solid(_) and grid.is_on(side, cell) { return true }
   }
 
   false

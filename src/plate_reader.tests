@@ -26,7 +26,7 @@ test "a plate is read, whatever the order of its statements" {
       Zone { letter: 'A', name: "alloy", material, is_heater: false },
       Zone { letter: 'H', name: "chip", material, is_heater: true },
     ],
-    cells: [0, 1, none, 0, 0, 0],
+    cells: [:solid(0), :solid(1), :cutout('.'), :solid(0), :solid(0), :solid(0)],
     edges: [:held(10.0), :insulated, :air(25.0, 30.0), :insulated],
     start: -5.0,
   }
