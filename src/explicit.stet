@@ -81,7 +81,7 @@ pub fn advance(network: Network, edit rises: [F64], heating: [F64], seconds: F64
   claim result.size == network.contacts.size
   claim every at, contact in network.contacts { identical(result[at], contact.inflow(old rises)) }
 
-  edge_flows = network.contacts.map(contact => contact.inflow(rises))
+  contact_flows = network.contacts.map(contact => contact.inflow(rises))
   inflows = network.inflows(rises, heating)
   for at, node in network.nodes {
     invariant every cell in 0..rises.size {
@@ -93,5 +93,5 @@ pub fn advance(network: Network, edit rises: [F64], heating: [F64], seconds: F64
     rises[node.cell] = faint.to_zero(rises[node.cell] + warming)
   }
 
-  edge_flows
+  contact_flows
 }

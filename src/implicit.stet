@@ -55,7 +55,7 @@ pub fn Stepper.advance(
 
   before = copy rises
   @solve_above(0.0, network, edit rises, heating, seconds)
-  var edge_flows = network.contacts.map(contact => contact.inflow(rises))
+  var contact_flows = network.contacts.map(contact => contact.inflow(rises))
 
   // Measured from an edge's own temperature, the cells beside it keep all of their digits.
   var bases = List<F64>()
@@ -68,12 +68,12 @@ pub fn Stepper.advance(
     @solve_above(base, network, edit above, heating, seconds)
     for at, contact in network.contacts {
       if contact.outside_rise == base {
-        edge_flows[at] = -contact.conductance * above[contact.cell]
+        contact_flows[at] = -contact.conductance * above[contact.cell]
       }
     }
   }
 
-  edge_flows
+  contact_flows
 }
 
 // Replaces each rise with how far above `base` it is when the step ends.

@@ -256,9 +256,9 @@ fn Sketch.ledger(self, history: [Snapshot], is_explicit: Bool) -> Ledger {
   zeros = List.filled(4, 0.0)
   var ledger = Ledger {
     from_heaters: zeros,
-    from_edges: [0.0; 4],
+    from_outside: zeros,
     in_zones: zeros,
-    to_edges: [0.0; 4],
+    to_outside: zeros,
   }
 
   for at in 1..history.size {
@@ -271,8 +271,8 @@ fn Sketch.ledger(self, history: [Snapshot], is_explicit: Bool) -> Ledger {
       ledger.in_zones[zone] += balance.capacity * (now - was)
       for opening in balance.openings {
         joules = opening.weight * (opening.outside - if is_explicit { was } else { now }) * seconds
-        ledger.from_edges[opening.side] += max(joules, 0.0)
-        ledger.to_edges[opening.side] += max(-joules, 0.0)
+        ledger.from_outside[opening.side] += max(joules, 0.0)
+        ledger.to_outside[opening.side] += max(-joules, 0.0)
       }
     }
   }
@@ -387,9 +387,9 @@ fn Sketch.check_probes(self, history: [Snapshot], samples: [Sample]) {
 fn check_ledger(found: Ledger, expected: Ledger) {
   for at in 0..4 {
     expect found.from_heaters[at].is_near(expected.from_heaters[at], 1e-9)
-    expect found.from_edges[at].is_near(expected.from_edges[at], 1e-9)
+    expect found.from_outside[at].is_near(expected.from_outside[at], 1e-9)
     expect found.in_zones[at].is_near(expected.in_zones[at], 1e-9)
-    expect found.to_edges[at].is_near(expected.to_edges[at], 1e-9)
+    expect found.to_outside[at].is_near(expected.to_outside[at], 1e-9)
   }
 }
 

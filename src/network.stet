@@ -4,7 +4,7 @@
 // A run keeps each temperature as its rise above the starting one. That way a plate at rest stays
 // exactly at rest, and a little heat isn't rounded away in a warm plate.
 import ./grid { Cell, Side }
-import ./plate { Plate, ZoneId }
+import ./plate { BoundaryId, Plate, ZoneId }
 
 // A solid cell. Its capacity is in J/K.
 pub data Node { cell: Cell, zone: ZoneId, capacity: F64 }
@@ -13,7 +13,13 @@ pub data Node { cell: Cell, zone: ZoneId, capacity: F64 }
 pub data Link { first: Cell, second: Cell, conductance: F64 } where first != second
 
 // The face between a solid cell and an edge that's held or cooled.
-pub data Contact { cell: Cell, side: Side, conductance: F64, outside_rise: F64 }
+pub data Contact {
+  cell: Cell,
+  side: Side,
+  boundary: BoundaryId,
+  conductance: F64,
+  outside_rise: F64,
+}
 
 // Lists of temperatures and watts have `cell_count` items, one for each cell of the map.
 pub data Network { cell_count: Size, nodes: List<Node>, links: List<Link>, contacts: List<Contact> }
@@ -56,7 +62,7 @@ spec fn share_a_face(plate: Plate, a: Cell, b: Cell) -> Bool {
 }
 
 spec fn is_exposed(plate: Plate, cell: Cell, side: Side) -> Bool {
-  plate.is_solid(cell) and plate.grid.is_on(side, cell) and plate.edge(side) is not :insulated
+  plate.boundary_at(cell, side) is some(id) and plate.boundaries[id].condition is not :insulated
 }
 
 pub fn Network.of(plate: Plate) -> Network {
@@ -177,15 +183,21 @@ fn contacts_of(plate: Plate) -> List<Contact> {
 }
 
 fn contact_at(plate: Plate, cell: Cell, side: Side) -> Contact? {
-  if not plate.is_solid(cell) or not plate.grid.is_on(side, cell) { return none }
-  (outside, film_resistance) = match plate.edge(side) {
+  boundary = try plate.boundary_at(cell, side)
+  (outside, film_resistance) = match plate.boundaries[boundary].condition {
     :insulated => return none
     :held(temperature) => (temperature, 0.0)
     :air(temperature, film) => (temperature, 1.0 / (film * face_area(plate, side)))
   }
 
   resistance = half_resistance(plate, cell, side) + film_resistance
-  Contact { cell, side, conductance: 1.0 / resistance, outside_rise: outside - plate.start }
+  Contact {
+    cell,
+    side,
+    boundary,
+    conductance: 1.0 / resistance,
+    outside_rise: outside - plate.start,
+  }
 }
 
 fn face_area(plate: Plate, side: Side) -> F64 {

@@ -19,7 +19,7 @@ test "an edge touches only the solid cells on its side, and corners don't conduc
   network = Network.of(unit_plate("edge left held 30; edge bottom air 0 film 2", "A. .A"))
   expect network.links.is_empty()
   expect network.contacts == [
-    Contact { cell: 0, side: :left, conductance: 2.0, outside_rise: 10.0 },
-    Contact { cell: 3, side: :bottom, conductance: 1.0, outside_rise: -20.0 },
+    Contact { cell: 0, side: :left, boundary: 0, conductance: 2.0, outside_rise: 10.0 },
+    Contact { cell: 3, side: :bottom, boundary: 3, conductance: 1.0, outside_rise: -20.0 },
   ]
 }

@@ -21,8 +21,20 @@ pub type ZoneId = Size
 // What a cell of the map is.
 pub type Content = solid(zone: ZoneId) | cutout(letter: Char)
 
-// An air edge's `film` is its heat transfer coefficient, in W/(m^2 K).
-pub type Edge = insulated | held(temperature: Celsius) | air(temperature: Celsius, film: Positive)
+// Air's `film` is its heat transfer coefficient, in W/(m^2 K).
+pub type Condition =
+  | insulated
+  | held(temperature: Celsius)
+  | air(temperature: Celsius, film: Positive)
+
+// A part of the plate's outside that a statement can name.
+pub type Place = edge(Side)
+
+// What one statement says of the plate's outside. Its name is for the ledger, as in "left edge".
+pub data Boundary { name: Text, places: List<Place>, condition: Condition }
+
+// A position in a plate's `boundaries`.
+pub type BoundaryId = Size
 
 pub data Plate {
   grid: Grid,
@@ -31,8 +43,8 @@ pub data Plate {
   thickness: Positive,
   zones: List<Zone>,
   cells: List<Content>,
-  edges: [Edge; 4],  // in the order of `Side.all`
-  start: Celsius,    // every cell's temperature at time 0
+  boundaries: List<Boundary>,  // in the ledger's order
+  start: Celsius,              // every cell's temperature at time 0
 } where cells.size == grid.rows * grid.columns
 
 pub fn Plate.is_solid(self, cell: Cell) -> Bool { cell < @cells.size and @cells[cell] is :solid(_) }
@@ -42,7 +54,11 @@ pub fn Plate.zone_at(self, cell: Cell) -> read Zone? {
   @zones[zone]
 }
 
-pub fn Plate.edge(self, side: Side) -> Edge { @edges[Int(side)] }
+// The boundary that covers a side of a solid cell, if any does.
+pub fn Plate.boundary_at(self, cell: Cell, side: Side) -> BoundaryId? {
+  if not @is_solid(cell) or not @grid.is_on(side, cell) { return none }
+  @boundaries.find_where(boundary => boundary.places.has(:edge(side)))
+}
 
 pub fn Plate.solid_cells(self) -> List<Cell> {
   var solids = List<Cell>()

@@ -1,14 +1,14 @@
 // Reads the statements that describe the part itself, and its map.
 import ./grid { Grid, Side }
-import ./plate { Celsius, Content, Edge, Material, Plate, Positive, Zone }
+import ./plate { Boundary, Celsius, Condition, Content, Material, Plate, Positive, Zone }
 import ./sheet { MapRow, Mistake, Sheet, Statement }
 
 pub fn read_plate(sheet: Sheet) -> Plate {
   // No edge is ignored: each one that's held or cooled has a solid cell to act on.
   claim if succeeds {
-    every side: Side {
-      result.edge(side) is :insulated or any cell in 0..result.cells.size {
-        result.is_solid(cell) and result.grid.is_on(side, cell)
+    every id, boundary in result.boundaries {
+      boundary.condition is :insulated or any cell in 0..result.cells.size {
+        any side: Side { result.boundary_at(cell, side) == id }
       }
     }
   }
@@ -25,7 +25,7 @@ pub fn read_plate(sheet: Sheet) -> Plate {
     thickness: positive(thickness, thickness.only_word()),
     zones: legend.zones,
     cells,
-    edges: read_edges(sheet, grid, cells),
+    boundaries: read_edges(sheet, grid, cells),
     start: celsius(start, start.only_word()),
   }
 }
@@ -133,30 +133,37 @@ fn read_map(rows: [MapRow], legend: Legend) -> (Grid, List<Content>) {
   (Grid { rows: rows.size, columns }, cells)
 }
 
-fn read_edges(sheet: Sheet, grid: Grid, cells: [Content]) -> [Edge; 4] {
-  var edges = [Edge.insulated; 4], given = Set<Side>()
-  for statement in sheet.all(:edge) {
-    edge: Edge = match statement.words {
-      [_, "insulated"] => :insulated
-      [_, "held", temperature] => :held(celsius(statement, temperature))
-      [_, "air", temperature, "film", film] =>
-        :air(celsius(statement, temperature), positive(statement, film))
-      else => fail statement.wrong_form()
-    }
+fn read_condition(statement: Statement, words: [Text]) -> Condition {
+  match words {
+    ["insulated"] => :insulated
+    ["held", temperature] => :held(celsius(statement, temperature))
+    ["air", temperature, "film", film] =>
+      :air(celsius(statement, temperature), positive(statement, film))
+    else => fail statement.wrong_form()
+  }
+}
 
-    name = statement.words[0]
+fn read_edges(sheet: Sheet, grid: Grid, cells: [Content]) -> List<Boundary> {
+  var conditions = [Condition.insulated; 4], given = Set<Side>()
+  for statement in sheet.all(:edge) {
+    [name, ..] = statement.words else fail statement.wrong_form()
+    condition = read_condition(statement, statement.words[1..])
     side =
       Side.from_name(name) else fail statement.mistake("'{name}' isn't left, right, top or bottom")
     if given.has(side) { fail statement.mistake("the {name} edge is given twice") }
-    if edge is not :insulated and not has_solid_on(side, grid, cells) {
+    if condition is not :insulated and not has_solid_on(side, grid, cells) {
       fail statement.mistake("the {name} side has only cutouts, so this edge would do nothing")
     }
 
     given.add(side)
-    edges[Int(side)] = edge
+    conditions[Int(side)] = condition
   }
 
-  edges
+  Side.all.map(side => Boundary {
+    name: "{side.name} edge",
+    places: [:edge(side)],
+    condition: conditions[Int(side)],
+  })
 }
 
 fn has_solid_on(side: Side, grid: Grid, cells: [Content]) -> Bool {

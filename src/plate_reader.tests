@@ -27,7 +27,12 @@ test "a plate is read, whatever the order of its statements" {
       Zone { letter: 'H', name: "chip", material, is_heater: true },
     ],
     cells: [:solid(0), :solid(1), :cutout('.'), :solid(0), :solid(0), :solid(0)],
-    edges: [:held(10.0), :insulated, :air(25.0, 30.0), :insulated],
+    boundaries: [
+      Boundary { name: "left edge", places: [:edge(:left)], condition: :held(10.0) },
+      Boundary { name: "right edge", places: [:edge(:right)], condition: :insulated },
+      Boundary { name: "top edge", places: [:edge(:top)], condition: :air(25.0, 30.0) },
+      Boundary { name: "bottom edge", places: [:edge(:bottom)], condition: :insulated },
+    ],
     start: -5.0,
   }
 }

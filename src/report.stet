@@ -4,7 +4,6 @@ import unicode
 import ./degrees
 import ./design { Design }
 import ./explicit { StepBound }
-import ./grid { Side }
 import ./heat_map
 import ./ledger { Ledger }
 import ./limit_report
@@ -64,21 +63,27 @@ fn ledger_section(plate: Plate, ledger: Ledger) -> Text {
     }
   }
 
-  rows.append(edge_rows(ledger.from_edges))
+  rows.append(boundary_rows(plate, ledger.from_outside))
   rows.push(ledger_row("stored", ledger.stored()))
   for id, zone in plate.zones {
     rows.push(ledger_row("  in {zone.name}", ledger.in_zones[id]))
   }
 
   rows.push(ledger_row("lost", ledger.lost()))
-  rows.append(edge_rows(ledger.to_edges))
+  rows.append(boundary_rows(plate, ledger.to_outside))
   rows.push(["  added - stored - lost", printf.format_double(ledger.imbalance(), 'g', 2)])
   "Energy (J)\n" + unicode.format_table(rows, [:left, :right])
 }
 
-fn edge_rows(joules: [F64; 4]) -> List<List<Text>> {
-  used = Side.all.filter(side => joules[Int(side)] != 0.0)
-  used.map(side => ledger_row("  at the {side.name} edge", joules[Int(side)]))
+fn boundary_rows(plate: Plate, joules: [F64]) -> List<List<Text>> {
+  var rows = List<List<Text>>()
+  for id, boundary in plate.boundaries {
+    if joules[id] != 0.0 {
+      rows.push(ledger_row("  at the {boundary.name}", joules[id]))
+    }
+  }
+
+  rows
 }
 
 fn ledger_row(label: Str, joules: F64) -> List<Text> {

@@ -3,9 +3,9 @@ import ./samples { unit_plate, unit_text }
 test "each line of the ledger shows its own entry, and an imbalance isn't hidden" {
   ledger = Ledger {
     from_heaters: [0.0, 0.0, 100.0, 20.0],
-    from_edges: [3.0, 0.0, 0.0, 4.0],
+    from_outside: [3.0, 0.0, 0.0, 4.0],
     in_zones: [-5.0, 6.0, 70.0, 8.0],
-    to_edges: [0.0, 9.0, 10.0, 11.0],
+    to_outside: [0.0, 9.0, 10.0, 11.0],
   }
 
   expect ledger_section(unit_plate("heater J coil of B", "ABHJ"), ledger) == """

@@ -22,8 +22,8 @@ pub type Simulation {
   powers: List<F64>,          // watts, by zone
   heating: List<F64>,         // watts, by cell
   from_heaters: List<F64>,
-  from_edges: [F64; 4] = [0.0; 4],
-  to_edges: [F64; 4] = [0.0; 4],
+  from_outside: List<F64>,  // joules, by boundary
+  to_outside: List<F64>,
 }
   claim (@stepper is :explicit) == (@design.method is :explicit)
   claim @powers.size == @from_heaters.size
@@ -84,6 +84,8 @@ pub fn Simulation.new(design: Design) -> Simulation {
     powers: List.filled(design.plate.zones.size, 0.0),
     heating: List.filled(network.cell_count, 0.0),
     from_heaters: List.filled(design.plate.zones.size, 0.0),
+    from_outside: List.filled(design.plate.boundaries.size, 0.0),
+    to_outside: List.filled(design.plate.boundaries.size, 0.0),
     network,
     stepper,
   }
@@ -114,12 +116,12 @@ pub fn Simulation.step(edit self) {
   @switch_heaters()
   end = @design.timetable.step_end(@now(), @design.step, @design.until)
   seconds = nanos.seconds(end - @now())
-  edge_flows = match edit @stepper {
+  contact_flows = match edit @stepper {
     :explicit => explicit.advance(@network, edit @latest.after.rises, @heating, seconds)
     :implicit(stepper) => stepper.advance(@network, edit @latest.after.rises, @heating, seconds)
   }
 
-  @count_energy(edge_flows, seconds)
+  @count_energy(contact_flows, seconds)
   @latest.after.time = end
 }
 
@@ -141,12 +143,12 @@ spec fn is_switched(switches: [Switch], heater: ZoneId, before: F64, after: F64)
     or any switch in switches { switch.heater == heater and switch.watts == after }
 }
 
-fn Simulation.count_energy(edit self, edge_flows: [F64], seconds: F64) {
+fn Simulation.count_energy(edit self, contact_flows: [F64], seconds: F64) {
   for zone, watts in @powers { @from_heaters[zone] += watts * seconds }
   for at, contact in @network.contacts {
-    joules = edge_flows[at] * seconds
-    side = Int(contact.side)
-    if joules > 0.0 { @from_edges[side] += joules } else { @to_edges[side] -= joules }
+    joules = contact_flows[at] * seconds
+    id = contact.boundary
+    if joules > 0.0 { @from_outside[id] += joules } else { @to_outside[id] -= joules }
   }
 }
 
@@ -156,5 +158,10 @@ pub fn Simulation.ledger(self) -> Ledger {
     in_zones[node.zone] += node.capacity * @latest.after.rises[node.cell]
   }
 
-  Ledger { from_heaters: @from_heaters, from_edges: @from_edges, in_zones, to_edges: @to_edges }
+  Ledger {
+    from_heaters: @from_heaters,
+    from_outside: @from_outside,
+    in_zones,
+    to_outside: @to_outside,
+  }
 }
