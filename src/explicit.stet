@@ -44,7 +44,7 @@ pub fn refusal(network: Network, step: Interval) -> StepBound? {
   if step > tightest.longest { tightest } else { none }
 }
 
-// Each solid cell stores the heat that crosses its faces, and each face is crossed once.
+// Each solid cell stores the heat that crosses its surfaces, and each of them is crossed once.
 pub spec fn is_step(
   network: Network,
   before: [F64],
@@ -77,7 +77,7 @@ pub fn advance(network: Network, edit rises: [F64], heating: [F64], seconds: F64
     network.has_node(cell) or identical(rises[cell], (old rises)[cell])
   }
 
-  // The ledger is told of the same watts that the cells got from their edges.
+  // The ledger is told of the same watts that the cells got from their contacts.
   claim result.size == network.contacts.size
   claim every at, contact in network.contacts { identical(result[at], contact.inflow(old rises)) }
 

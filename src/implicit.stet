@@ -57,7 +57,7 @@ pub fn Stepper.advance(
   @solve_above(0.0, network, edit rises, heating, seconds)
   var contact_flows = network.contacts.map(contact => contact.inflow(rises))
 
-  // Measured from an edge's own temperature, the cells beside it keep all of their digits.
+  // Measured from a boundary's own temperature, the cells beside it keep all of their digits.
   var bases = List<F64>()
   for contact in network.contacts {
     if has_lost_digits(contact, rises) { bases.push_unique(contact.outside_rise) }
@@ -105,13 +105,13 @@ fn Stepper.solve_above(
   @solver.solve(@factored.value(at), edit rises)
 }
 
-// When a cell is almost at its edge's temperature, their difference is largely rounding, which a
+// When a cell is almost at its contact's temperature, their difference is largely rounding, which a
 // long step would multiply into a visible amount of energy.
 fn has_lost_digits(contact: Contact, rises: [F64]) -> Bool {
   (contact.outside_rise - rises[contact.cell]).abs() < 1e-5 * contact.outside_rise.abs()
 }
 
-// What ties each cell to a temperature that's already known: its own last one, and its edges'.
+// What ties each cell to a temperature that's already known: its own last one, and its contacts'.
 fn grounds(network: Network, seconds: F64) -> List<F64> {
   var by_cell = List.filled(network.cell_count, 0.0)
   for node in network.nodes { by_cell[node.cell] = node.capacity / seconds }

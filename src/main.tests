@@ -365,3 +365,131 @@ test "a heater that's too weak for the ledger to balance is refused" with scenar
       == refused("line 7: {watts} isn't 0 or a power from 1e-12 to 1e12")
   })
 }
+
+fn expect_report(input: Str, report: Str) {
+  with_tool(() => {
+    expect run_command("-", input: input) == CommandResult { stdout: report }
+  })
+}
+
+test "air cools both faces" with scenarios {
+  input = """
+    cell 1 1
+    thickness 1
+    start 20
+    cutout .
+    cutout o
+    material a alloy conductivity 1 density 1 specific-heat 1
+    heater H chip of a
+    face front air 20 film 2
+    face back air 20 film 2
+    power H 128 at 0
+    method explicit
+    step 0.125
+    until 1
+    limit glue 50
+    map
+    Haa
+    """
+  expected = """
+    A plate of 1 row and 3 columns, run for 1 s in 8 explicit steps
+
+    Limit glue (50 C): first crossed at 0.327 s in r1c1 (chip)
+      Peak of 64.30 C at 1 s in r1c1 (chip)
+      Overheated after the step that crossed it, at 0.375 s:
+        region 1, 1 cell
+          r1c1
+
+    Heat map at 1 s: 22.63 to 64.30 C, hottest at r1c1 (chip)
+         1
+      1 |@:.|
+      from [.] 22.63  [:] 27.26  [-] 31.89  [=] 36.52  [+] 41.15
+           [*] 45.78  [#] 50.41  [%] 55.04  [@] 59.67
+
+    Energy (J)
+      added                       128
+        by chip                   128
+      stored                 57.59277
+        in alloy             13.29356
+        in chip              44.29922
+      lost                   70.40723
+        at the front face    35.20361
+        at the back face     35.20361
+      added - stored - lost         0
+
+    """
+  expect_report(input, expected)
+}
+
+test "lettered faces take their cells from the unlettered one, and have their own lines"
+    with scenarios {
+  input = """
+    cell 2 1
+    thickness 0.5
+    start 20
+    cutout .
+    cutout o
+    material a alloy conductivity 1 density 2 specific-heat 1
+    material b brass conductivity 1 density 4 specific-heat 1
+    heater H chip of a
+    face back held 10 in H
+    face back air 16 film 4
+    face back insulated in b
+    face front air 40 film 4 in bH
+    power H 400 at 0
+    method explicit
+    step 0.125
+    until 0.5
+    limit junction 60 in H
+    probe chip r1c2
+    probe open r2c1
+    probe covered r2c3
+    sample every 0.5
+    map
+    aHb
+    aab
+    """
+  expected = """
+    A plate of 2 rows and 3 columns, run for 0.5 s in 4 explicit steps
+
+    Limit junction (60 C): never crossed
+      Peak of 49.75 C at 0.5 s in r1c2 (chip)
+
+    Probes (C)
+      time (s)   chip   open  covered
+                 r1c2   r2c1     r2c3
+             0  20.00  20.00    20.00
+           0.5  49.75  17.40    28.20
+
+    Heat map at 0.5 s: 17.40 to 49.75 C, hottest at r1c2 (chip)
+         1
+      1 |.@=|
+      2 |.:=|
+      from [.] 17.40  [:] 20.99  [-] 24.59  [=] 28.18  [+] 31.78
+           [*] 35.37  [#] 38.97  [%] 42.56  [@] 46.16
+
+    Energy (J)
+      added                      275.9965
+        by chip                       200
+        at the front face in bH  75.99649
+      stored                     121.4453
+        in alloy                 -5.78099
+        in brass                 67.72007
+        in chip                  59.50626
+      lost                       154.5511
+        at the back face in H    123.4283
+        at the back face         19.40872
+        at the front face in bH  11.71414
+      added - stored - lost             0
+
+    """
+  expect_report(input, expected)
+}
+
+test "a letter in two statements for one face is refused" with scenarios {
+  faces = "face back air 20 film 2 in aH; face back held 20 in H"
+  input = alloy_text("cutout o; heater H chip of a; {faces}", "map\nHa")
+  with_tool(() => {
+    expect run_command("-", input: input) == refused("line 9: the back face in H is given twice")
+  })
+}

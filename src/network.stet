@@ -1,21 +1,21 @@
-// The plate as finite volumes: a heat capacity for each solid cell, and a conductance for each face
-// that heat can cross. Both methods step this network, and neither looks at the map.
+// The plate as finite volumes: a heat capacity for each solid cell, and a conductance for each
+// surface that heat can cross. Both methods step this network, and neither looks at the map.
 //
 // A run keeps each temperature as its rise above the starting one. That way a plate at rest stays
 // exactly at rest, and a little heat isn't rounded away in a warm plate.
 import ./grid { Cell, Side }
-import ./plate { BoundaryId, Plate, ZoneId }
+import ./plate { BoundaryId, Plate, Surface, ZoneId, surfaces }
 
 // A solid cell. Its capacity is in J/K.
 pub data Node { cell: Cell, zone: ZoneId, capacity: F64 }
 
-// The face between two solid cells. Conductances are in W/K.
+// The side between two solid cells. Conductances are in W/K.
 pub data Link { first: Cell, second: Cell, conductance: F64 } where first != second
 
-// The face between a solid cell and an edge that's held or cooled.
+// A surface of a solid cell that's held or cooled.
 pub data Contact {
   cell: Cell,
-  side: Side,
+  surface: Surface,
   boundary: BoundaryId,
   conductance: F64,
   outside_rise: F64,
@@ -49,8 +49,8 @@ spec fn links_between(links: [Link], a: Cell, b: Cell) -> Int {
   )
 }
 
-spec fn contacts_between(contacts: [Contact], cell: Cell, side: Side) -> Int {
-  contacts.count(contact => contact.cell == cell and contact.side == side)
+spec fn contacts_between(contacts: [Contact], cell: Cell, surface: Surface) -> Int {
+  contacts.count(contact => contact.cell == cell and contact.surface == surface)
 }
 
 spec fn one_if(condition: Bool) -> Int {
@@ -61,8 +61,8 @@ spec fn share_a_face(plate: Plate, a: Cell, b: Cell) -> Bool {
   plate.is_solid(a) and plate.is_solid(b) and plate.grid.are_neighbors(a, b)
 }
 
-spec fn is_exposed(plate: Plate, cell: Cell, side: Side) -> Bool {
-  plate.boundary_at(cell, side) is some(id) and plate.boundaries[id].condition is not :insulated
+spec fn is_exposed(plate: Plate, cell: Cell, surface: Surface) -> Bool {
+  plate.boundary_at(cell, surface) is some(id) and plate.boundaries[id].condition is not :insulated
 }
 
 pub fn Network.of(plate: Plate) -> Network {
@@ -83,10 +83,10 @@ pub fn Network.of(plate: Plate) -> Network {
     }
   }
 
-  // The same goes for a solid cell and an edge that's held or cooled.
+  // The same goes for contacts and the surfaces that are held or cooled.
   claim every cell: Cell {
-    every side: Side {
-      contacts_between(result.contacts, cell, side) == one_if(is_exposed(plate, cell, side))
+    every surface: Surface {
+      contacts_between(result.contacts, cell, surface) == one_if(is_exposed(plate, cell, surface))
     }
   }
 
@@ -152,68 +152,78 @@ fn link_across(plate: Plate, first: Cell, side: Side, neighbor: Cell?) -> Link? 
 
   second = try neighbor
   if not plate.is_solid(first) or not plate.is_solid(second) { return none }
-  resistance = half_resistance(plate, first, side) + half_resistance(plate, second, side)
+  resistance =
+    half_resistance(plate, first, :side(side)) + half_resistance(plate, second, :side(side))
   Link { first, second, conductance: 1.0 / resistance }
 }
 
 fn contacts_of(plate: Plate) -> List<Contact> {
   claim every contact in result { plate.is_solid(contact.cell) }
   claim every cell: Cell {
-    every side: Side {
-      contacts_between(result, cell, side) == one_if(is_exposed(plate, cell, side))
+    every surface: Surface {
+      contacts_between(result, cell, surface) == one_if(is_exposed(plate, cell, surface))
     }
   }
 
   var contacts = List<Contact>()
   for cell in 0..plate.cells.size {
-    for at, side in Side.all {
+    for at, surface in surfaces {
       invariant every other: Cell {
-        every edge: Side {
-          is_done = other < cell or (other == cell and Int(edge) < at)
-          contacts_between(contacts, other, edge)
-            == one_if(is_done and is_exposed(plate, other, edge))
+        every its: Surface {
+          is_done = other < cell or (other == cell and surfaces[..at].has(its))
+          contacts_between(contacts, other, its)
+            == one_if(is_done and is_exposed(plate, other, its))
         }
       }
 
-      if contact_at(plate, cell, side) is some(contact) { contacts.push(contact) }
+      if contact_at(plate, cell, surface) is some(contact) { contacts.push(contact) }
     }
   }
 
   contacts
 }
 
-fn contact_at(plate: Plate, cell: Cell, side: Side) -> Contact? {
-  boundary = try plate.boundary_at(cell, side)
+fn contact_at(plate: Plate, cell: Cell, surface: Surface) -> Contact? {
+  boundary = try plate.boundary_at(cell, surface)
   (outside, film_resistance) = match plate.boundaries[boundary].condition {
     :insulated => return none
     :held(temperature) => (temperature, 0.0)
-    :air(temperature, film) => (temperature, 1.0 / (film * face_area(plate, side)))
+    :air(temperature, film) => (temperature, 1.0 / (film * area(plate, surface)))
   }
 
-  resistance = half_resistance(plate, cell, side) + film_resistance
+  resistance = half_resistance(plate, cell, surface) + film_resistance
   Contact {
     cell,
-    side,
+    surface,
     boundary,
     conductance: 1.0 / resistance,
     outside_rise: outside - plate.start,
   }
 }
 
-fn face_area(plate: Plate, side: Side) -> F64 {
-  plate.thickness * if side is :left | :right { plate.cell_height } else { plate.cell_width }
+fn area(plate: Plate, surface: Surface) -> F64 {
+  match surface {
+    :side(:left | :right) => plate.thickness * plate.cell_height
+    :side(:top | :bottom) => plate.thickness * plate.cell_width
+    :face(_) => plate.cell_width * plate.cell_height
+  }
 }
 
-// The resistance from the center of a solid cell to one of its faces, in K/W.
-fn half_resistance(plate: Plate, cell: Cell, side: Side) -> F64 {
+// The resistance from the center of a solid cell to one of its surfaces, in K/W.
+fn half_resistance(plate: Plate, cell: Cell, surface: Surface) -> F64 {
   claim 1e-50 <= result <= 1e50
 
-  zone = plate.zone_at(cell) else panic("a cutout has no faces")
-  length = if side is :left | :right { plate.cell_width } else { plate.cell_height }
-  length / 2.0 / (zone.material.conductivity * face_area(plate, side))
+  zone = plate.zone_at(cell) else panic("a cutout has no surfaces")
+  length = match surface {
+    :side(:left | :right) => plate.cell_width
+    :side(:top | :bottom) => plate.cell_height
+    :face(_) => plate.thickness
+  }
+
+  length / 2.0 / (zone.material.conductivity * area(plate, surface))
 }
 
-// The watts that come in through this face, which are negative if heat is leaving.
+// The watts that come in through this surface, which are negative if heat is leaving.
 pub fn Contact.inflow(self, rises: [F64]) -> F64 { @conductance * (@outside_rise - rises[@cell]) }
 
 // The watts that flow into one cell: its heating, and one term for each of its links and contacts.
@@ -244,7 +254,7 @@ spec fn plus_contacts(watts: F64, contacts: [Contact], rises: [F64], cell: Cell)
 
 spec fn rise_at(rises: [F64], cell: Cell) -> F64 { rises.get(cell) else F64.nan() }
 
-// The watts that flow into each cell at these temperatures, from its heater, neighbors and edges.
+// The watts that flow into each cell at these temperatures, from its heater, links and contacts.
 pub fn Network.inflows(self, rises: [F64], heating: [F64]) -> List<F64> {
   claim result.size == heating.size
   claim every cell, watts in heating { identical(result[cell], @inflow_at(rises, cell, watts)) }

@@ -19,7 +19,34 @@ test "an edge touches only the solid cells on its side, and corners don't conduc
   network = Network.of(unit_plate("edge left held 30; edge bottom air 0 film 2", "A. .A"))
   expect network.links.is_empty()
   expect network.contacts == [
-    Contact { cell: 0, side: :left, boundary: 0, conductance: 2.0, outside_rise: 10.0 },
-    Contact { cell: 3, side: :bottom, boundary: 3, conductance: 1.0, outside_rise: -20.0 },
+    Contact { cell: 0, surface: :side(:left), boundary: 0, conductance: 2.0, outside_rise: 10.0 },
+    Contact {
+      cell: 3,
+      surface: :side(:bottom),
+      boundary: 3,
+      conductance: 1.0,
+      outside_rise: -20.0,
+    },
   ]
+}
+
+test "a face conducts through half the thickness and then the film, and a cutout has none" {
+  plate = unit_plate("face back air 0 film 12; face front held 30", ".B")
+  expect Network.of(Plate { ..plate, cell_width: 2.0, cell_height: 4.0, thickness: 0.5 }).contacts
+    == [
+      Contact {
+        cell: 1,
+        surface: :face(:front),
+        boundary: 5,
+        conductance: 96.0,
+        outside_rise: 10.0,
+      },
+      Contact {
+        cell: 1,
+        surface: :face(:back),
+        boundary: 4,
+        conductance: 48.0,
+        outside_rise: -20.0,
+      },
+    ]
 }

@@ -27,8 +27,30 @@ pub type Condition =
   | held(temperature: Celsius)
   | air(temperature: Celsius, film: Positive)
 
+pub type Face = front | back
+
+// A solid cell has six surfaces: four sides and two flat faces.
+pub type Surface = side(Side) | face(Face)
+
+pub const surfaces: [Surface; 6] = [
+  :side(:left),
+  :side(:right),
+  :side(:top),
+  :side(:bottom),
+  :face(:front),
+  :face(:back),
+]
+
 // A part of the plate's outside that a statement can name.
-pub type Place = edge(Side)
+pub type Place = edge(Side) | face(Face) | face_in(face: Face, letter: Char)
+
+pub fn Place.describe(self) -> Text {
+  match self {
+    :edge(side) => "{side.name} edge"
+    :face(face) => "{face.name} face"
+    :face_in(face, letter) => "{face.name} face in {letter}"
+  }
+}
 
 // What one statement says of the plate's outside. Its name is for the ledger, as in "left edge".
 pub data Boundary { name: Text, places: List<Place>, condition: Condition }
@@ -54,10 +76,32 @@ pub fn Plate.zone_at(self, cell: Cell) -> read Zone? {
   @zones[zone]
 }
 
-// The boundary that covers a side of a solid cell, if any does.
-pub fn Plate.boundary_at(self, cell: Cell, side: Side) -> BoundaryId? {
-  if not @is_solid(cell) or not @grid.is_on(side, cell) { return none }
-  @boundaries.find_where(boundary => boundary.places.has(:edge(side)))
+// The boundary that covers a surface of a solid cell, if any does.
+pub fn Plate.boundary_at(self, cell: Cell, surface: Surface) -> BoundaryId? {
+  if not @is_solid(cell) { return none }
+  match surface {
+    :side(side) => if @grid.is_on(side, cell) { @boundary_for(:edge(side)) } else { none }
+    :face(face) => {
+      zone = try @zone_at(cell)
+      @boundary_for(:face_in(face, zone.letter)) else @boundary_for(:face(face))
+    }
+  }
+}
+
+fn Plate.boundary_for(self, place: Place) -> BoundaryId? {
+  @boundaries.find_where(boundary => boundary.places.has(place))
+}
+
+// Says for each boundary whether it covers any cell.
+pub fn Plate.boundaries_in_use(self) -> List<Bool> {
+  var is_used = List.filled(@boundaries.size, false)
+  for cell in 0..@cells.size {
+    for surface in surfaces {
+      if @boundary_at(cell, surface) is some(id) { is_used[id] = true }
+    }
+  }
+
+  is_used
 }
 
 pub fn Plate.solid_cells(self) -> List<Cell> {

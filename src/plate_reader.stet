@@ -1,14 +1,16 @@
 // Reads the statements that describe the part itself, and its map.
 import ./grid { Grid, Side }
-import ./plate { Boundary, Celsius, Condition, Content, Material, Plate, Positive, Zone }
+import ./plate {
+  Boundary, Celsius, Condition, Content, Face, Material, Place, Plate, Positive, Surface, Zone,
+}
 import ./sheet { MapRow, Mistake, Sheet, Statement }
 
 pub fn read_plate(sheet: Sheet) -> Plate {
-  // No edge is ignored: each one that's held or cooled has a solid cell to act on.
+  // No statement is ignored: each one that's held or cooled has a solid cell to act on.
   claim if succeeds {
     every id, boundary in result.boundaries {
       boundary.condition is :insulated or any cell in 0..result.cells.size {
-        any side: Side { result.boundary_at(cell, side) == id }
+        any surface: Surface { result.boundary_at(cell, surface) == id }
       }
     }
   }
@@ -18,16 +20,20 @@ pub fn read_plate(sheet: Sheet) -> Plate {
   start = sheet.one(:start)
   legend = read_legend(sheet)
   (grid, cells) = read_map(sheet.map, legend)
-  Plate {
+  faces = sheet.all(:face)
+  plate = Plate {
     grid,
     cell_width,
     cell_height,
     thickness: positive(thickness, thickness.only_word()),
     zones: legend.zones,
     cells,
-    boundaries: read_edges(sheet, grid, cells),
+    boundaries: read_edges(sheet, grid, cells) + read_faces(faces, legend),
     start: celsius(start, start.only_word()),
   }
+
+  refuse_idle(plate, faces)
+  plate
 }
 
 fn positive(statement: Statement, word: Str) -> Positive {
@@ -160,7 +166,7 @@ fn read_edges(sheet: Sheet, grid: Grid, cells: [Content]) -> List<Boundary> {
   }
 
   Side.all.map(side => Boundary {
-    name: "{side.name} edge",
+    name: Place.edge(side).describe(),
     places: [:edge(side)],
     condition: conditions[Int(side)],
   })
@@ -172,4 +178,56 @@ fn has_solid_on(side: Side, grid: Grid, cells: [Content]) -> Bool {
   }
 
   false
+}
+
+fn read_faces(statements: [Statement], legend: Legend) -> List<Boundary> {
+  var boundaries = List<Boundary>()
+  for statement in statements {
+    boundary = read_face(statement, legend)
+    for place in boundary.places {
+      if boundaries.any(earlier => earlier.places.has(place)) {
+        fail statement.mistake("the {place.describe()} is given twice")
+      }
+    }
+
+    boundaries.push(boundary)
+  }
+
+  boundaries
+}
+
+fn read_face(statement: Statement, legend: Legend) -> Boundary {
+  words = statement.words
+  [name, _, ..] = words else fail statement.wrong_form()
+  face = Face.from_name(name) else fail statement.mistake("'{name}' isn't front or back")
+  whole = Place.face(face)
+  ["in", letters] = words.last_items(2) else {
+    condition = read_condition(statement, words[1..])
+    return Boundary { name: whole.describe(), places: [whole], condition }
+  }
+
+  condition = read_condition(statement, words[1..words.size - 2])
+  var places = List<Place>()
+  for letter in letters.chars {
+    if legend.letters.get(letter) is not some(:solid(_)) {
+      fail statement.mistake("'{letter}' isn't a material's or a heater's letter")
+    }
+
+    places.push_unique(:face_in(face, letter))
+  }
+
+  Boundary { name: "{whole.describe()} in {letters}", places, condition }
+}
+
+// The statements are those of the plate's last boundaries.
+fn refuse_idle(plate: Plate, statements: [Statement]) {
+  if statements.is_empty() { return }  // This saves a pass over the map.
+  is_used = plate.boundaries_in_use()
+  for at, statement in statements {
+    id = plate.boundaries.size - statements.size + at
+    boundary = plate.boundaries[id]
+    if boundary.condition is not :insulated and not is_used[id] {
+      fail statement.mistake("the {boundary.name} covers no cell, so this line would do nothing")
+    }
+  }
 }

@@ -95,3 +95,44 @@ test "a plate is refused just for its first held or cooled edge with no solid ce
 
   expect idle is none
 }
+
+// The statements start on line 8.
+fn mistake_in(statements: Str, rows: Str) -> Text {
+  _ = read_plate(Sheet.read(unit_text(statements, rows))) catch e { return e.describe() }
+  "none"
+}
+
+test "a face statement has a face, a condition, and perhaps the letters of solid cells" {
+  for words in ["", "back", "back in A", "back held in A", "back held 5 in", "back held 5 in A H"] {
+    expect mistake_in("face {words}", "AH").starts_with("line 8: expected 'face (front | back) ")
+  }
+
+  expect mistake_in("face top held 5", "AH") == "line 8: 'top' isn't front or back"
+  expect mistake_in("face in A", "AH") == "line 8: 'in' isn't front or back"
+  expect mistake_in("face back held -274", "AH").starts_with("line 8: -274 isn't a temperature")
+  expect mistake_in("face back air 5 film 0 in A", "AH").starts_with("line 8: 0 has to be positive")
+  expect mistake_in("face back held 1e-200", "AH") == "none"
+  for letter in [".", "x", "é"] {
+    expect mistake_in("face back insulated in A{letter}", "AH.")
+      == "line 8: '{letter}' isn't a material's or a heater's letter"
+  }
+}
+
+test "a face is given once without letters, and once for each letter" {
+  expect mistake_in("face back insulated; face front held 5; face back insulated", "AH")
+    == "line 10: the back face is given twice"
+  expect mistake_in("face front insulated in AB; face front held 5 in HB", "AH")
+    == "line 9: the front face in B is given twice"
+  expect mistake_in("face front held 5 in HH; face back held 5 in H; face back held 9", "AH")
+    == "none"
+}
+
+test "a held or cooled face needs one cell, and an insulated one needs none" {
+  expect mistake_in("face back air 5 film 1 in B", "AH")
+    == "line 8: the back face in B covers no cell, so this line would do nothing"
+  expect mistake_in("face back held 5; face back insulated in A; face back held 9 in H", "AH.")
+    == "line 8: the back face covers no cell, so this line would do nothing"
+  expect mistake_in("face back held 5 in BH", "AH") == "none"
+  expect mistake_in("face back insulated in B; face back insulated; face back held 5 in A", "A")
+    == "none"
+}

@@ -8,6 +8,7 @@ pub table Keyword | form: Str {
   heater          | "heater LETTER NAME of MATERIAL-LETTER"
   cutout          | "cutout LETTER"
   edge            | "edge SIDE (insulated | held TEMPERATURE | air TEMPERATURE film H)"
+  face            | "face (front | back) (insulated | held TEMPERATURE | air TEMPERATURE film H) [in LETTERS]"
   power           | "power HEATER-LETTER WATTS at SECONDS"
   method          | "method (explicit | implicit)"
   step            | "step SECONDS"
