@@ -26,12 +26,18 @@ pub spec fn Grid.are_neighbors(self, a: Cell, b: Cell) -> Bool {
 }
 
 // Looking right and down from every cell finds each pair of neighbors once.
-pub fn Grid.right_of(self, cell: Cell) -> Cell? {
-  if @is_on(:right, cell) { none } else { cell + 1 }
-}
+pub fn Grid.right_of(self, cell: Cell) -> Cell? { @beyond(:right, cell) }
+pub fn Grid.below(self, cell: Cell) -> Cell? { @beyond(:bottom, cell) }
 
-pub fn Grid.below(self, cell: Cell) -> Cell? {
-  if @is_on(:bottom, cell) { none } else { cell + @columns }
+// The cell that shares this side, unless it's on the map's edge.
+pub fn Grid.beyond(self, side: Side, cell: Cell) -> Cell? {
+  if @is_on(side, cell) { return none }
+  match side {
+    :left => cell - 1
+    :right => cell + 1
+    :top => cell - @columns
+    :bottom => cell + @columns
+  }
 }
 
 // The name that people see, such as r3c12 for row 3, column 12. Both count from 1.
@@ -55,4 +61,6 @@ test "neighbors don't wrap around the map" {
   grid = Grid { rows: 2, columns: 3 }
   expect grid.right_of(1) == 2 and grid.right_of(2) is none
   expect grid.below(2) == 5 and grid.below(3) is none
+  expect Side.all.map(side => grid.beyond(side, 2)) == [1, none, none, 5]
+  expect Side.all.map(side => grid.beyond(side, 3)) == [none, 4, 0, none]
 }

@@ -493,3 +493,192 @@ test "a letter in two statements for one face is refused" with scenarios {
     expect run_command("-", input: input) == refused("line 9: the back face in H is given twice")
   })
 }
+
+test "a held rim heats each side that it shares with a solid cell, and no corner" with scenarios {
+  input = """
+    cell 2 1
+    thickness 0.5
+    start 20
+    cutout .
+    cutout o
+    material a alloy conductivity 1 density 1 specific-heat 1
+    edge left held 20
+    rim o held 100
+    rim . insulated
+    method explicit
+    step 0.125
+    until 0.5
+    limit seal 60
+    probe corner r1c1
+    probe above r1c2
+    probe beside r2c1
+    probe both r2c3
+    sample every 0.5
+    map
+    aaaa
+    aoa.
+    aaoa
+    """
+  expected = """
+    A plate of 3 rows and 4 columns, run for 0.5 s in 4 explicit steps
+
+    Limit seal (60 C): first crossed at 0.239 s in r3c2 (alloy)
+      Peak of 79.37 C at 0.5 s in r3c2 (alloy)
+      Overheated after the step that crossed it, at 0.25 s:
+        region 1, 1 cell
+          r3c2
+      Overheated most widely, at 0.375 s:
+        region 1, 1 cell
+          r1c2
+        region 2, 1 cell
+          r2c3
+        region 3, 1 cell
+          r3c2
+
+    Probes (C)
+      time (s)  corner  above  beside   both
+                  r1c1   r1c2    r2c1   r2c3
+             0   20.00  20.00   20.00  20.00
+           0.5   25.04  70.19   32.31  72.81
+
+    Heat map at 0.5 s: 20.39 to 79.37 C, hottest at r3c2 (alloy)
+         1
+      1 |.%-.|
+      2 |: % |
+      3 |.@ -|
+      from [.] 20.39  [:] 26.95  [-] 33.50  [=] 40.05  [+] 46.61
+           [*] 53.16  [#] 59.71  [%] 66.27  [@] 72.82
+
+    Energy (J)
+      added                  220.5389
+        at the rim of o      220.5389
+      stored                 218.4985
+        in alloy             218.4985
+      lost                   2.040405
+        at the left edge     2.040405
+      added - stored - lost         0
+
+    """
+  expect_report(input, expected)
+}
+
+test "a cooled rim passes nothing across its cutout" with scenarios {
+  input = """
+    cell 1 1
+    thickness 1
+    start 20
+    cutout .
+    cutout o
+    material a alloy conductivity 1 density 1 specific-heat 1
+    heater H chip of a
+    rim o air 20 film 2
+    power H 64 at 0
+    method implicit
+    step 1
+    until 3
+    limit far 21 in a
+    probe near r1c1
+    probe far r1c3
+    sample every 1
+    map
+    Hoa
+    """
+  expected = """
+    A plate of 1 row and 3 columns, run for 3 s in 3 implicit steps
+
+    Limit far (21 C): never crossed
+      Peak of 20.00 C at 0 s in r1c3 (alloy)
+
+    Probes (C)
+      time (s)   near    far
+                 r1c1   r1c3
+             0  20.00  20.00
+             1  52.00  20.00
+             2  68.00  20.00
+             3  76.00  20.00
+
+    Heat map at 3 s: 20.00 to 76.00 C, hottest at r1c1 (chip)
+         1
+      1 |@ .|
+      from [.] 20.00  [:] 26.22  [-] 32.44  [=] 38.67  [+] 44.89
+           [*] 51.11  [#] 57.33  [%] 63.56  [@] 69.78
+
+    Energy (J)
+      added                  192
+        by chip              192
+      stored                  56
+        in alloy               0
+        in chip               56
+      lost                   136
+        at the rim of o      136
+      added - stored - lost    0
+
+    """
+  expect_report(input, expected)
+}
+
+test "faces and rims follow the edges in the ledger, in the file's order" with scenarios {
+  input = """
+    cell 1 1
+    thickness 1
+    start 20
+    cutout .
+    cutout o
+    material a alloy conductivity 1 density 1 specific-heat 1
+    heater H chip of a
+    edge left air 20 film 2
+    rim . air 10 film 2
+    face back air 40 film 2
+    face front air 20 film 2 in H
+    power H 256 at 0
+    method explicit
+    step 0.125
+    until 1
+    map
+    Haa.
+    """
+  expected = """
+    A plate of 1 row and 4 columns, run for 1 s in 8 explicit steps
+
+    Heat map at 1 s: 31.26 to 95.35 C, hottest at r1c1 (chip)
+         1
+      1 |@-. |
+      from [.] 31.26  [:] 38.38  [-] 45.50  [=] 52.62  [+] 59.75
+           [*] 66.87  [#] 73.99  [%] 81.11  [@] 88.23
+
+    Energy (J)
+      added                     280.4733
+        by chip                      256
+        at the back face        24.47331
+      stored                    118.2023
+        in alloy                42.85308
+        in chip                 75.34921
+      lost                       162.271
+        at the left edge        54.10937
+        at the rim of .         14.84145
+        at the back face        39.21083
+        at the front face in H  54.10937
+      added - stored - lost            0
+
+    """
+  expect_report(input, expected)
+}
+
+test "faces and rims count toward a cell's longest explicit step" with scenarios {
+  cooling = "face back held 20; face front held 20; rim o held 20"
+  input = alloy_text("cutout o; {cooling}", "map\naaa\naao\naaa")
+  with_tool(() => {
+    expect run_command("-", input: input) == refused(
+      "an explicit step of 0.125 s is too long for cell r2c2 (alloy), which allows 0.1111 s. "
+        + "Shorten the step, or use the implicit method."
+    )
+  })
+}
+
+test "a rim that touches the plate only at a corner is refused" with scenarios {
+  input = alloy_text("cutout o; rim o held 500", "map\naa.\n..o")
+  with_tool(() => {
+    expect run_command("-", input: input)
+      == refused("line 7: the rim of o covers no cell, so this line would do nothing")
+  })
+}

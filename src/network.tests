@@ -50,3 +50,16 @@ test "a face conducts through half the thickness and then the film, and a cutout
       },
     ]
 }
+
+test "a rim around the plate conducts just as its four edges would" {
+  condition = each("held 30", "air 0 film 2")
+  edges = Side.all.map(side => "edge {side.name} {condition}").join("; ")
+  found = [unit_plate(edges, "AB"), unit_plate("rim . {condition}", ".... .AB. ....")].map(
+    plate => {
+      contacts = Network.of(Plate { ..plate, cell_width: 2.0, thickness: 0.5 }).contacts
+      contacts.map(contact => (contact.surface, contact.conductance, contact.outside_rise))
+    }
+  )
+
+  expect found[0].size == 6 and found[1] == found[0]
+}

@@ -42,18 +42,23 @@ pub const surfaces: [Surface; 6] = [
 ]
 
 // A part of the plate's outside that a statement can name.
-pub type Place = edge(Side) | face(Face) | face_in(face: Face, letter: Char)
+pub type Place = edge(Side) | face(Face) | face_in(face: Face, letter: Char) | rim(cutout: Char)
 
 pub fn Place.describe(self) -> Text {
   match self {
     :edge(side) => "{side.name} edge"
     :face(face) => "{face.name} face"
     :face_in(face, letter) => "{face.name} face in {letter}"
+    :rim(cutout) => "rim of {cutout}"
   }
 }
 
 // What one statement says of the plate's outside. Its name is for the ledger, as in "left edge".
 pub data Boundary { name: Text, places: List<Place>, condition: Condition }
+
+pub fn Boundary.of(place: Place, condition: Condition) -> Boundary {
+  Boundary { name: place.describe(), places: [place], condition }
+}
 
 // A position in a plate's `boundaries`.
 pub type BoundaryId = Size
@@ -80,7 +85,10 @@ pub fn Plate.zone_at(self, cell: Cell) -> read Zone? {
 pub fn Plate.boundary_at(self, cell: Cell, surface: Surface) -> BoundaryId? {
   if not @is_solid(cell) { return none }
   match surface {
-    :side(side) => if @grid.is_on(side, cell) { @boundary_for(:edge(side)) } else { none }
+    :side(side) => {
+      neighbor = @grid.beyond(side, cell) else return @boundary_for(:edge(side))
+      if @cells[neighbor] is :cutout(letter) { @boundary_for(:rim(letter)) } else { none }
+    }
     :face(face) => {
       zone = try @zone_at(cell)
       @boundary_for(:face_in(face, zone.letter)) else @boundary_for(:face(face))

@@ -20,7 +20,7 @@ pub fn read_plate(sheet: Sheet) -> Plate {
   start = sheet.one(:start)
   legend = read_legend(sheet)
   (grid, cells) = read_map(sheet.map, legend)
-  faces = sheet.all(:face)
+  faces_and_rims = sheet.all_of([:face, :rim])
   plate = Plate {
     grid,
     cell_width,
@@ -28,11 +28,11 @@ pub fn read_plate(sheet: Sheet) -> Plate {
     thickness: positive(thickness, thickness.only_word()),
     zones: legend.zones,
     cells,
-    boundaries: read_edges(sheet, grid, cells) + read_faces(faces, legend),
+    boundaries: read_edges(sheet, grid, cells) + read_faces_and_rims(faces_and_rims, legend),
     start: celsius(start, start.only_word()),
   }
 
-  refuse_idle(plate, faces)
+  refuse_idle(plate, faces_and_rims)
   plate
 }
 
@@ -165,11 +165,7 @@ fn read_edges(sheet: Sheet, grid: Grid, cells: [Content]) -> List<Boundary> {
     conditions[Int(side)] = condition
   }
 
-  Side.all.map(side => Boundary {
-    name: Place.edge(side).describe(),
-    places: [:edge(side)],
-    condition: conditions[Int(side)],
-  })
+  Side.all.map(side => Boundary.of(:edge(side), conditions[Int(side)]))
 }
 
 fn has_solid_on(side: Side, grid: Grid, cells: [Content]) -> Bool {
@@ -180,10 +176,15 @@ fn has_solid_on(side: Side, grid: Grid, cells: [Content]) -> Bool {
   false
 }
 
-fn read_faces(statements: [Statement], legend: Legend) -> List<Boundary> {
+fn read_faces_and_rims(statements: [Statement], legend: Legend) -> List<Boundary> {
   var boundaries = List<Boundary>()
   for statement in statements {
-    boundary = read_face(statement, legend)
+    boundary = if statement.keyword is :face {
+      read_face(statement, legend)
+    } else {
+      read_rim(statement, legend)
+    }
+
     for place in boundary.places {
       if boundaries.any(earlier => earlier.places.has(place)) {
         fail statement.mistake("the {place.describe()} is given twice")
@@ -201,10 +202,8 @@ fn read_face(statement: Statement, legend: Legend) -> Boundary {
   [name, _, ..] = words else fail statement.wrong_form()
   face = Face.from_name(name) else fail statement.mistake("'{name}' isn't front or back")
   whole = Place.face(face)
-  ["in", letters] = words.last_items(2) else {
-    condition = read_condition(statement, words[1..])
-    return Boundary { name: whole.describe(), places: [whole], condition }
-  }
+  ["in", letters] =
+    words.last_items(2) else return Boundary.of(whole, read_condition(statement, words[1..]))
 
   condition = read_condition(statement, words[1..words.size - 2])
   var places = List<Place>()
@@ -217,6 +216,17 @@ fn read_face(statement: Statement, legend: Legend) -> Boundary {
   }
 
   Boundary { name: "{whole.describe()} in {letters}", places, condition }
+}
+
+fn read_rim(statement: Statement, legend: Legend) -> Boundary {
+  [name, ..] = statement.words else fail statement.wrong_form()
+  condition = read_condition(statement, statement.words[1..])
+  letter = statement.letter(name)
+  if legend.letters.get(letter) is not some(:cutout(_)) {
+    fail statement.mistake("'{letter}' isn't a cutout's letter")
+  }
+
+  Boundary.of(:rim(letter), condition)
 }
 
 // The statements are those of the plate's last boundaries.

@@ -136,3 +136,29 @@ test "a held or cooled face needs one cell, and an insulated one needs none" {
   expect mistake_in("face back insulated in B; face back insulated; face back held 5 in A", "A")
     == "none"
 }
+
+test "a rim statement has a cutout's letter and a condition, and is given once" {
+  for words in ["", ".", "held 5", ". held 5 in A"] {
+    expect mistake_in("rim {words}", "A.").starts_with("line 8: expected 'rim CUTOUT-LETTER ")
+  }
+
+  for letter in ["A", "H", "x"] {
+    expect mistake_in("rim {letter} insulated", "AH.")
+      == "line 8: '{letter}' isn't a cutout's letter"
+  }
+
+  expect mistake_in("rim . held 5; rim . insulated", "A.") == "line 9: the rim of . is given twice"
+  expect mistake_in("rim . held 1e-200; rim o held 5; cutout o", "oA.") == "none"
+}
+
+test "a held or cooled rim needs one side of a solid cell, and an insulated one needs none" {
+  rows = each("A.", "A.o", "A. .o", ".A o.")
+  expect mistake_in("cutout o; rim . held 5; rim o air 5 film 1; face back held 5", rows)
+    == "line 10: the rim of o covers no cell, so this line would do nothing"
+  expect mistake_in("cutout o; rim o insulated", rows) == "none"
+}
+
+test "a cooled rim doesn't give an edge of cutouts anything to act on" {
+  expect mistake_in("rim . held 5; edge right held 5", "A.")
+    == "line 9: the right side has only cutouts, so this edge would do nothing"
+}

@@ -9,6 +9,7 @@ pub table Keyword | form: Str {
   cutout          | "cutout LETTER"
   edge            | "edge SIDE (insulated | held TEMPERATURE | air TEMPERATURE film H)"
   face            | "face (front | back) (insulated | held TEMPERATURE | air TEMPERATURE film H) [in LETTERS]"
+  rim             | "rim CUTOUT-LETTER (insulated | held TEMPERATURE | air TEMPERATURE film H)"
   power           | "power HEATER-LETTER WATTS at SECONDS"
   method          | "method (explicit | implicit)"
   step            | "step SECONDS"
@@ -83,8 +84,10 @@ fn read_statement(line: Int, content: Str) -> Statement {
   Statement { line, keyword, words }
 }
 
-pub fn Sheet.all(self, keyword: Keyword) -> List<Statement> {
-  @statements.filter(statement => statement.keyword == keyword)
+pub fn Sheet.all(self, keyword: Keyword) -> List<Statement> { @all_of([keyword]) }
+
+pub fn Sheet.all_of(self, keywords: [Keyword]) -> List<Statement> {
+  @statements.filter(statement => keywords.has(statement.keyword))
 }
 
 pub fn Sheet.at_most_one(self, keyword: Keyword) -> Statement? {
