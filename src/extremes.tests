@@ -52,6 +52,33 @@ fn extreme_text(seed: u32, method: Method) -> Text {
   text + "map\n" + map.join("\n")
 }
 
+// Adds a few faces and a rim, leaving out any that would do nothing.
+fn with_faces_and_rim(seed: u32, take text: Text) -> Text {
+  var rng = random.new(seed)
+  for (place, scope) in [
+    ("face back", "in H"),
+    ("face back", ""),
+    ("face front", ""),
+    ("rim .", ""),
+  ] {
+    condition = match rng.below(3) {
+      0 => "held {temperature(edit rng)}"
+      1 => "air {temperature(edit rng)} film {size(edit rng)}"
+      else => "insulated"
+    }
+
+    longer = "{place} {condition} {scope}\n{text}"
+    _ = Design.read(longer) catch mistake {
+      expect mistake.line == 1 and mistake.message.contains("nothing")
+      continue
+    }
+
+    text = longer
+  }
+
+  text
+}
+
 fn is_balanced(ledger: Ledger) -> Bool {
   total = ledger.added() + ledger.lost()
   total.is_finite() and ledger.imbalance().abs() <= 1e-9 * total
@@ -59,9 +86,12 @@ fn is_balanced(ledger: Ledger) -> Bool {
 
 test "the ledger balances to a billionth, over the whole range of sizes" (
   seed: u32,
+  cooling_seed: u32,
   method: Method,
 ) {
-  study = Study.run(Design.read(extreme_text(seed, method))) catch StepTooLong(_) {
+  plain = extreme_text(seed, method)
+  text = if each(false, true) { with_faces_and_rim(cooling_seed, plain) } else { plain }
+  study = Study.run(Design.read(text)) catch StepTooLong(_) {
     expect method is :explicit
     return
   }

@@ -17,8 +17,9 @@ type Sketch {
   map: List<Text>,
   width: F64,
   height: F64,
-  edges: List<Boundary>,  // left, right, top, bottom
-  powers: List<Power>,    // Each heater's are in order of time.
+  edges: List<Condition>,  // left, right, top, bottom
+  covers: List<Cover>,
+  powers: List<Power>,  // Each heater's are in order of time.
   step: Int,
   until: Int,
   limits: List<Ceiling>,
@@ -32,13 +33,18 @@ type Power { letter: u8, time: Int, watts: F64 }
 // A limit, for the cells that are drawn with these letters. With none, it's for the whole plate.
 type Ceiling { temperature: F64, letters: Text }
 
-type Boundary = insulated | held(F64) | air(F64, F64)
+type Condition = insulated | held(F64) | air(F64, F64)
+
+// A statement for the "front", the "back" or a "rim". A face's may have no letters.
+type Cover { on: Text, letters: Text, condition: Condition }
 
 const start = 20.0
 const thickness = 0.5
 const nanos_per_tenth = 100_000_000
 const sides: List<Text> = ["left", "right", "top", "bottom"]
 const directions = [(0, -1), (0, 1), (-1, 0), (1, 0)]
+
+fn is_cutout(letter: u8) -> Bool { letter is '.' | 'o' }
 
 fn conductivity(letter: u8) -> F64 {
   if letter is 'A' | 'H' { 0.7 } else { 4.3 }
@@ -56,23 +62,64 @@ fn random_powers(edit rng: random.Rng, letter: u8) -> List<Power> {
   })
 }
 
+fn random_condition(edit rng: random.Rng) -> Condition {
+  match rng.below(3) {
+    0 => :insulated
+    1 => :held(100.0 * rng.float())
+    else => :air(100.0 * rng.float(), 0.1 + rng.float())
+  }
+}
+
+// None of these is given twice, but some may cover no cell.
+fn random_covers(edit rng: random.Rng) -> List<Cover> {
+  var covers = List<Cover>()
+  for on in ["front", "back"] {
+    var solids = copy "ABHJ".bytes
+    rng.shuffle(edit solids)
+    for letters in solids.chunks(1 + rng.below(3)).map(some_of => some_of.utf8_lossy()) + [""] {
+      covers.push(Cover {
+        on,
+        letters: letters.repeat(1 + rng.below(2)),
+        condition: random_condition(edit rng),
+      })
+    }
+  }
+
+  for letters in [".", "o"] {
+    covers.push(Cover { on: "rim", letters, condition: random_condition(edit rng) })
+  }
+
+  rng.shuffle(edit covers)
+  covers.truncate(rng.below(covers.size + 1))
+  covers
+}
+
+// The plate has no statement that would do nothing.
 fn random_sketch(seed: u32) -> Sketch {
+  draft = random_draft(seed)
+  var covers = List<Cover>()
+  for at, cover in draft.covers {
+    if not draft.is_idle(at) { covers.push(cover) }
+  }
+
+  Sketch { ..draft, covers }
+}
+
+fn random_draft(seed: u32) -> Sketch {
   var rng = random.new(seed)
   (rows, columns) = (1 + rng.below(5), 2 + rng.below(4))
-  var letters = List.filled_by(rows * columns, _ => "AABBHJ.."[rng.below(8)])
+  var letters = List.filled_by(rows * columns, _ => "AABBHJ.o"[rng.below(8)])
   (letters[0], letters[1]) = ('H', 'J')
   rng.shuffle(edit letters)
-  solids = List.filled_by(letters.size, cell => Cell(cell)).filter(cell => letters[cell] != '.')
+  solids =
+    List.filled_by(letters.size, cell => Cell(cell)).filter(cell => not is_cutout(letters[cell]))
   until = 1 + rng.below(40)
   Sketch {
     map: letters.chunks(columns).map(row => row.utf8_lossy()),
     width: 0.5 + rng.float(),
     height: 0.5 + rng.float(),
-    edges: List.filled_by(4, _ => match rng.below(3) {
-      0 => Boundary.insulated
-      1 => Boundary.held(100.0 * rng.float())
-      else => Boundary.air(100.0 * rng.float(), 0.1 + rng.float())
-    }),
+    edges: List.filled_by(4, _ => random_condition(edit rng)),
+    covers: random_covers(edit rng),
     powers: random_powers(edit rng, 'H') + random_powers(edit rng, 'J'),
     step: 1 + rng.below(5),
     until,
@@ -88,6 +135,20 @@ fn random_sketch(seed: u32) -> Sketch {
   }
 }
 
+fn Condition.text(self) -> Text {
+  match self {
+    :insulated => "insulated"
+    :held(temperature) => "held {temperature}"
+    :air(temperature, film) => "air {temperature} film {film}"
+  }
+}
+
+fn Cover.text(self) -> Text {
+  if @on == "rim" { return "rim {@letters} {@condition.text()}" }
+  scope = if @letters.is_empty() { "" } else { " in {@letters}" }
+  "face {@on} {@condition.text()}{scope}"
+}
+
 fn Sketch.text(self, method: Str) -> Text {
   var text = """
     cell {@width} {@height}
@@ -98,6 +159,7 @@ fn Sketch.text(self, method: Str) -> Text {
     heater H one of A
     heater J two of B
     cutout .
+    cutout o
     method {method}
     step {@step}e-1
     until {@until}e-1
@@ -106,14 +168,11 @@ fn Sketch.text(self, method: Str) -> Text {
     heatmap at {@heat_map_at}e-2
 
     """
+  for cover in @covers { text.add("{cover.text()}\n") }
   for side, edge in @edges {
-    // Such a side can only be insulated, which is the default. The model finds no face there.
+    // Such a side can only be insulated, which is the default. The model finds no cell there.
     if has_only_cutouts(Side.all[side], @map) { continue }
-    text.add(match edge {
-      :insulated => "edge {sides[side]} insulated\n"
-      :held(temperature) => "edge {sides[side]} held {temperature}\n"
-      :air(temperature, film) => "edge {sides[side]} air {temperature} film {film}\n"
-    })
+    text.add("edge {sides[side]} {edge.text()}\n")
   }
 
   for power in @powers.reversed() {
@@ -143,10 +202,48 @@ type Balance {
   openings: List<Opening> = [],
 }
 
-type Opening { side: Int, weight: F64, outside: F64 }
+// `entry` is its place in the ledger, which has the four edges and then the covers.
+type Opening { entry: Int, weight: F64, outside: F64 }
 
 fn Sketch.watts(self, letter: u8, time: Int) -> F64 {
   @powers.last_where(power => power.letter == letter and power.time <= time)?.watts else 0.0
+}
+
+// What's drawn next to a cell, unless that's off the map.
+fn Sketch.beside(self, cell: Int, down: Int, across: Int) -> u8? {
+  row = try @map.get(cell / @map[0].size + down)
+  row.get(cell % @map[0].size + across)
+}
+
+fn Sketch.cover_on(self, on: Str, letter: u8) -> Int? {
+  @covers.find_where(cover => cover.on == on and cover.letters.bytes.has(letter))
+    else @covers.find_where(cover => cover.on == on and cover.letters.is_empty())
+}
+
+fn Sketch.is_idle(self, at: Int) -> Bool {
+  for cell, letter in @map.join("").bytes {
+    if is_cutout(letter) { continue }
+    if @cover_on("front", letter) == at or @cover_on("back", letter) == at { return false }
+    for (down, across) in directions {
+      if @beside(cell, down, across) is some(next) and @cover_on("rim", next) == at { return false }
+    }
+  }
+
+  @covers[at].condition is not :insulated
+}
+
+// `length` is the cell's, at right angles to this surface.
+fn Balance.open(edit self, cell: Int, entry: Int, condition: Condition, length: F64, area: F64) {
+  own = conductivity(@letter)
+  (outside, weight) = match condition {
+    :insulated => return
+    :held(temperature) => (temperature, 2.0 * own * area / length)
+    :air(temperature, film) => (temperature, area / (0.5 * length / own + 1.0 / film))
+  }
+
+  @openings.push(Opening { entry, weight, outside })
+  @supply += weight * outside
+  @weights[cell] -= weight
 }
 
 fn Sketch.balance(self, cell: Int, time: Int) -> Balance {
@@ -154,7 +251,7 @@ fn Sketch.balance(self, cell: Int, time: Int) -> Balance {
   (letter, columns) = (letters[cell], @map[0].size)
   capacity = heat_per_volume(letter) * @width * @height * thickness
   var balance = Balance { letter, capacity, weights: List.filled(letters.size, 0.0) }
-  if letter == '.' { return balance }
+  if is_cutout(letter) { return balance }
 
   balance.heating = @watts(letter, time) / F64(letters.bytes.count(other => other == letter))
   balance.supply = balance.heating
@@ -165,25 +262,24 @@ fn Sketch.balance(self, cell: Int, time: Int) -> Balance {
       (@height, @width * thickness)
     }
 
-    (row, column) = (cell / columns + down, cell % columns + across)
-    own = conductivity(letter)
-    if 0 <= row < @map.size and 0 <= column < columns {
-      if @map[row][column] == '.' { continue }
-      other = conductivity(@map[row][column])
-      weight = 2.0 * own * other / (own + other) * area / length
-      balance.weights[row * columns + column] += weight
-      balance.weights[cell] -= weight
-    } else {
-      (outside, weight) = match @edges[side] {
-        :insulated => continue
-        :held(temperature) => (temperature, 2.0 * own * area / length)
-        :air(temperature, film) => (temperature, area / (0.5 * length / own + 1.0 / film))
-      }
-
-      balance.openings.push(Opening { side, weight, outside })
-      balance.supply += weight * outside
-      balance.weights[cell] -= weight
+    next = @beside(cell, down, across) else {
+      balance.open(cell, side, @edges[side], length, area)
+      continue
     }
+
+    if not is_cutout(next) {
+      (own, other) = (conductivity(letter), conductivity(next))
+      weight = 2.0 * own * other / (own + other) * area / length
+      balance.weights[cell + down * columns + across] += weight
+      balance.weights[cell] -= weight
+    } else if @cover_on("rim", next) is some(at) {
+      balance.open(cell, 4 + at, @covers[at].condition, length, area)
+    }
+  }
+
+  for face in ["front", "back"] {
+    at = @cover_on(face, letter) else continue
+    balance.open(cell, 4 + at, @covers[at].condition, thickness, @width * @height)
   }
 
   balance
@@ -256,9 +352,9 @@ fn Sketch.ledger(self, history: [Snapshot], is_explicit: Bool) -> Ledger {
   zeros = List.filled(4, 0.0)
   var ledger = Ledger {
     from_heaters: zeros,
-    from_outside: zeros,
+    from_outside: List.filled(4 + @covers.size, 0.0),
     in_zones: zeros,
-    to_outside: zeros,
+    to_outside: List.filled(4 + @covers.size, 0.0),
   }
 
   for at in 1..history.size {
@@ -271,8 +367,8 @@ fn Sketch.ledger(self, history: [Snapshot], is_explicit: Bool) -> Ledger {
       ledger.in_zones[zone] += balance.capacity * (now - was)
       for opening in balance.openings {
         joules = opening.weight * (opening.outside - if is_explicit { was } else { now }) * seconds
-        ledger.from_outside[opening.side] += max(joules, 0.0)
-        ledger.to_outside[opening.side] += max(-joules, 0.0)
+        ledger.from_outside[opening.entry] += max(joules, 0.0)
+        ledger.to_outside[opening.entry] += max(-joules, 0.0)
       }
     }
   }
@@ -283,7 +379,7 @@ fn Sketch.ledger(self, history: [Snapshot], is_explicit: Bool) -> Ledger {
 fn Sketch.cells_under(self, ceiling: Ceiling) -> List<Cell> {
   letters = @map.join("")
   List.filled_by(letters.size, cell => Cell(cell)).filter(cell => {
-    letters[cell] != '.'
+    not is_cutout(letters[cell])
       and (ceiling.letters.is_empty() or ceiling.letters.bytes.has(letters[cell]))
   })
 }
@@ -317,7 +413,8 @@ test "a run agrees with the model, or is refused for a cell that would overshoot
   seed: u32,
   is_explicit: Bool,
 ) {
-  sketch = random_sketch(seed)
+  drawn = random_sketch(seed)
+  sketch = Sketch { ..drawn, covers: if each(true, false) { drawn.covers } else { [] } }
   method = if is_explicit { "explicit" } else { "implicit" }
   balances = sketch.balances(0)
   overshoots = List.filled_by(balances.size, cell => {
@@ -349,6 +446,20 @@ test "a run agrees with the model, or is refused for a cell that would overshoot
   expect ledger.imbalance().abs() <= 1e-12 * (ledger.added() + ledger.lost() + 1.0)
 }
 
+test "a design is refused just when a held or cooled face or rim covers no cell" (seed: u32) {
+  draft = random_draft(seed)
+  idle = List.filled_by(draft.covers.size, at => at).filter(at => draft.is_idle(at))
+  text = draft.text("implicit")
+  _ = Design.read(text) catch mistake {
+    line = mistake.line else panic("no line is named")
+    expect mistake.message.contains("nothing")
+    expect idle.any(at => draft.covers[at].text() == text.lines()[line - 1])
+    return
+  }
+
+  expect idle.is_empty()
+}
+
 fn check_bound(balances: [Balance], bound: StepBound) {
   allowed = List.filled_by(balances.size, cell => {
     balances[cell].capacity / balances[cell].weights[cell].abs()
@@ -364,7 +475,7 @@ fn Sketch.check_heat_maps(self, history: [Snapshot], frames: [Frame]) {
     expect frames[at].time * 10 == hundredths * nanos_per_tenth
     for cell, letter in @map.join("").bytes {
       (found, expected) = (frames[at].temperature(cell), temperature_at(history, cell, hundredths))
-      expect if letter == '.' { found.is_nan() } else { found.is_near(expected, 1e-10) }
+      expect if is_cutout(letter) { found.is_nan() } else { found.is_near(expected, 1e-10) }
     }
   }
 }
@@ -387,8 +498,12 @@ fn Sketch.check_probes(self, history: [Snapshot], samples: [Sample]) {
 fn check_ledger(found: Ledger, expected: Ledger) {
   for at in 0..4 {
     expect found.from_heaters[at].is_near(expected.from_heaters[at], 1e-9)
-    expect found.from_outside[at].is_near(expected.from_outside[at], 1e-9)
     expect found.in_zones[at].is_near(expected.in_zones[at], 1e-9)
+  }
+
+  expect found.from_outside.size == found.to_outside.size == expected.to_outside.size
+  for at in 0..expected.to_outside.size {
+    expect found.from_outside[at].is_near(expected.from_outside[at], 1e-9)
     expect found.to_outside[at].is_near(expected.to_outside[at], 1e-9)
   }
 }
@@ -473,6 +588,13 @@ test "without heaters, no cell gets hotter or colder than everything around the 
     ..random_sketch(seed),
     powers: [],
     edges: [:held(90.0), :air(5.0, 9.0), :held(5.0), :insulated],
+    covers: each(
+      [],
+      [
+        Cover { on: "front", letters: "H", condition: :held(90.0) },
+        Cover { on: "back", letters: "", condition: :air(5.0, 9.0) },
+      ],
+    ),
   }
 
   design = Design.read(sketch.text(if is_explicit { "explicit" } else { "implicit" }))
@@ -488,7 +610,9 @@ test "without heaters, no cell gets hotter or colder than everything around the 
 }
 
 test "an insulated plate stores exactly what its timetable gives" (seed: u32) {
-  sketch = Sketch { ..random_sketch(seed), edges: [] }
+  draft = random_draft(seed)
+  covers = draft.covers.map(cover => Cover { ..cover, condition: :insulated })
+  sketch = Sketch { ..draft, edges: [], covers }
   var joules = 0.0
   for tenth in 0..sketch.until {
     joules += (sketch.watts('H', tenth) + sketch.watts('J', tenth)) / 10.0

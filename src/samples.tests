@@ -24,13 +24,16 @@ pub fn unit_plate(statements: Str, rows: Str) -> Plate {
   read_plate(Sheet.read(unit_text(statements, rows)))
 }
 
+// Cutouts are drawn with '.' or 'o'.
 pub fn has_only_cutouts(side: Side, map: [Text]) -> Bool {
-  match side {
-    :left => map.all(row => row.starts_with("."))
-    :right => map.all(row => row.ends_with("."))
-    :top => map[0].bytes.all(letter => letter == '.')
-    :bottom => map[map.size - 1].bytes.all(letter => letter == '.')
+  letters = match side {
+    :left => map.map(row => row[0])
+    :right => map.map(row => row[row.size - 1])
+    :top => copy map[0].bytes
+    :bottom => copy map[map.size - 1].bytes
   }
+
+  letters.all(letter => letter is '.' | 'o')
 }
 
 // Arithmetic on such a number is many times slower than on any other.

@@ -32,6 +32,17 @@ test "a wall of two materials settles as the textbook says" {
   expect ledger.imbalance().is_near(0.0, 1e-12 * ledger.added())
 }
 
+// Each meter loses 0.01 W/K through its two faces, so the excess falls by a factor of e in 10 m.
+test "a fin with air on its faces settles as the textbook says" {
+  faces = "face front air 20 film 0.005; face back air 20 film 0.005"
+  (frame, _) =
+    finish(each(Method.all), "edge left held 120; {faces}; step 0.25; until 2000", "A".repeat(20))
+  for cell in 0..20 {
+    expected = 20.0 + 100.0 * ((19.5 - F64(cell)) / 10.0).cosh() / 2.0.cosh()
+    expect frame.temperature(cell).is_near(expected, 0.15)
+  }
+}
+
 test "a bar whose end is suddenly held hot follows the error function" {
   (frame, _) = finish(each(Method.all), "edge left held 120; step 0.1; until 100", "A".repeat(80))
   for cell in 0..80 {
