@@ -165,8 +165,11 @@ fn contacts_of(plate: Plate) -> List<Contact> {
     }
   }
 
+  has_only_edges = plate.boundaries.all(boundary => boundary.places.all(place => place is :edge(_)))
   var contacts = List<Contact>()
   for cell in 0..plate.cells.size {
+    // This only saves time: such a cell has no contacts.
+    if has_only_edges and not Side.all.any(side => plate.grid.is_on(side, cell)) { continue }
     for at, surface in surfaces {
       invariant every other: Cell {
         every its: Surface {

@@ -60,8 +60,9 @@ pub fn Boundary.of(place: Place, condition: Condition) -> Boundary {
   Boundary { name: place.describe(), places: [place], condition }
 }
 
-// A position in a plate's `boundaries`.
-pub type BoundaryId = Size
+// A position in a plate's `boundaries`. It's narrow to keep contacts small, as each step reads
+// them.
+pub type BoundaryId = u32
 
 pub data Plate {
   grid: Grid,
@@ -97,7 +98,7 @@ pub fn Plate.boundary_at(self, cell: Cell, surface: Surface) -> BoundaryId? {
 }
 
 fn Plate.boundary_for(self, place: Place) -> BoundaryId? {
-  @boundaries.find_where(boundary => boundary.places.has(place))
+  u32(try @boundaries.find_where(boundary => boundary.places.has(place)))
 }
 
 // Says for each boundary whether it covers any cell.
