@@ -31,6 +31,17 @@ pub fn Grid.below(self, cell: Cell) -> Cell? { @beyond(:bottom, cell) }
 
 // The cell that shares this side, unless it's on the map's edge.
 pub fn Grid.beyond(self, side: Side, cell: Cell) -> Cell? {
+  claim (result is none) == @is_on(side, cell)
+  claim if result is some(other) {
+    (down, across) = (other / @columns - cell / @columns, other % @columns - cell % @columns)
+    match side {
+      :left => down == 0 and across == -1
+      :right => down == 0 and across == 1
+      :top => down == -1 and across == 0
+      :bottom => down == 1 and across == 0
+    }
+  }
+
   if @is_on(side, cell) { return none }
   match side {
     :left => cell - 1

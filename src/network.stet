@@ -62,7 +62,18 @@ spec fn share_a_face(plate: Plate, a: Cell, b: Cell) -> Bool {
 }
 
 spec fn is_exposed(plate: Plate, cell: Cell, surface: Surface) -> Bool {
-  plate.boundary_at(cell, surface) is some(id) and plate.boundaries[id].condition is not :insulated
+  any boundary in plate.boundaries {
+    boundary.condition is not :insulated and plate.covers(boundary, cell, surface)
+  }
+}
+
+spec fn follows_boundary(plate: Plate, contact: Contact) -> Bool {
+  boundary = plate.boundaries.get(contact.boundary) else return false
+  plate.covers(boundary, contact.cell, contact.surface) and match boundary.condition {
+    :insulated => false
+    :held(temperature) | :air(temperature, _) =>
+      identical(contact.outside_rise, temperature - plate.start)
+  }
 }
 
 pub fn Network.of(plate: Plate) -> Network {
@@ -89,6 +100,9 @@ pub fn Network.of(plate: Plate) -> Network {
       contacts_between(result.contacts, cell, surface) == one_if(is_exposed(plate, cell, surface))
     }
   }
+
+  // Each contact belongs to the boundary that covers its surface, and has that one's temperature.
+  claim every contact in result.contacts { follows_boundary(plate, contact) }
 
   // Every link conducts, from hot to cold.
   claim every link in result.links { link.conductance > 0.0 }
@@ -187,6 +201,11 @@ fn contacts_of(plate: Plate) -> List<Contact> {
 }
 
 fn contact_at(plate: Plate, cell: Cell, surface: Surface) -> Contact? {
+  claim (result is not none) == is_exposed(plate, cell, surface)
+  claim if result is some(contact) {
+    contact.cell == cell and contact.surface == surface and follows_boundary(plate, contact)
+  }
+
   boundary = try plate.boundary_at(cell, surface)
   (outside, film_resistance) = match plate.boundaries[boundary].condition {
     :insulated => return none

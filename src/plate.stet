@@ -73,7 +73,7 @@ pub data Plate {
   cells: List<Content>,
   boundaries: List<Boundary>,  // in the ledger's order
   start: Celsius,              // every cell's temperature at time 0
-} where cells.size == grid.rows * grid.columns
+} where cells.size == grid.rows * grid.columns, have_own_places(boundaries)
 
 pub fn Plate.is_solid(self, cell: Cell) -> Bool { cell < @cells.size and @cells[cell] is :solid(_) }
 
@@ -82,8 +82,54 @@ pub fn Plate.zone_at(self, cell: Cell) -> read Zone? {
   @zones[zone]
 }
 
+// No two statements name the same place.
+pub fn have_own_places(boundaries: [Boundary]) -> Bool {
+  every later in 0..boundaries.size {
+    every earlier in 0..later {
+      boundaries[later].places.all(place => not boundaries[earlier].places.has(place))
+    }
+  }
+}
+
+// What each kind of statement means.
+pub spec fn Plate.covers(self, boundary: Boundary, cell: Cell, surface: Surface) -> Bool {
+  some(:solid(id)) = @cells.get(cell) else return false
+  match surface {
+    :side(side) => {
+      neighbor = @grid.beyond(side, cell) else return boundary.places.has(:edge(side))
+      @cells.get(neighbor) is some(:cutout(letter)) and boundary.places.has(:rim(letter))
+    }
+    :face(face) => {
+      zone = @zones.get(id) else return false
+      lettered = Place.face_in(face, zone.letter)
+      boundary.places.has(lettered)
+        or (boundary.places.has(:face(face))
+          and every other in @boundaries { not other.places.has(lettered) })
+    }
+  }
+}
+
 // The boundary that covers a surface of a solid cell, if any does.
 pub fn Plate.boundary_at(self, cell: Cell, surface: Surface) -> BoundaryId? {
+  claim if result is some(id) {
+    id < @boundaries.size and @covers(@boundaries[id], cell, surface)
+  }
+
+  claim if result is none {
+    every boundary in @boundaries { not @covers(boundary, cell, surface) }
+  }
+
+  // No surface is under two conditions, or under one while it conducts to a neighbor.
+  claim every id, boundary in @boundaries {
+    if @covers(boundary, cell, surface) { result is some(found) and found == id }
+  }
+
+  claim if surface is :side(side)
+      and @is_solid(cell)
+      and @grid.beyond(side, cell) is some(neighbor) {
+    result is none or not @is_solid(neighbor)
+  }
+
   if not @is_solid(cell) { return none }
   match surface {
     :side(side) => {
@@ -101,8 +147,16 @@ fn Plate.boundary_for(self, place: Place) -> BoundaryId? {
   u32(try @boundaries.find_where(boundary => boundary.places.has(place)))
 }
 
-// Says for each boundary whether it covers any cell.
+pub spec fn Plate.covers_a_cell(self, boundary: Boundary) -> Bool {
+  any cell in 0..@cells.size {
+    any surface in surfaces { @covers(boundary, cell, surface) }
+  }
+}
+
 pub fn Plate.boundaries_in_use(self) -> List<Bool> {
+  claim result.size == @boundaries.size
+  claim every id, boundary in @boundaries { result[id] == @covers_a_cell(boundary) }
+
   var is_used = List.filled(@boundaries.size, false)
   for cell in 0..@cells.size {
     for surface in surfaces {

@@ -1,17 +1,16 @@
 // Reads the statements that describe the part itself, and its map.
 import ./grid { Grid, Side }
 import ./plate {
-  Boundary, Celsius, Condition, Content, Face, Material, Place, Plate, Positive, Surface, Zone,
+  Boundary, Celsius, Condition, Content, Face, Material, Place, Plate, Positive, Zone,
+  have_own_places, surfaces,
 }
 import ./sheet { MapRow, Mistake, Sheet, Statement }
 
 pub fn read_plate(sheet: Sheet) -> Plate {
   // No statement is ignored: each one that's held or cooled has a solid cell to act on.
   claim if succeeds {
-    every id, boundary in result.boundaries {
-      boundary.condition is :insulated or any cell in 0..result.cells.size {
-        any surface: Surface { result.boundary_at(cell, surface) == id }
-      }
+    every boundary in result.boundaries {
+      boundary.condition is :insulated or result.covers_a_cell(boundary)
     }
   }
 
@@ -30,6 +29,15 @@ pub fn read_plate(sheet: Sheet) -> Plate {
     cells,
     boundaries: read_edges(sheet, grid, cells) + read_faces_and_rims(faces_and_rims, legend),
     start: celsius(start, start.only_word()),
+  }
+
+  // `read_edges` has already refused any edge that would do nothing.
+  prove every id in 0..plate.boundaries.size - faces_and_rims.size {
+    edge = plate.boundaries[id]
+    edge.condition is :insulated
+      or (edge.places is [:edge(side)]
+        and surfaces.has(:side(side))
+        and any cell in 0..plate.cells.size { plate.covers(edge, cell, :side(side)) })
   }
 
   refuse_idle(plate, faces_and_rims)
@@ -150,6 +158,14 @@ fn read_condition(statement: Statement, words: [Text]) -> Condition {
 }
 
 fn read_edges(sheet: Sheet, grid: Grid, cells: [Content]) -> List<Boundary> {
+  claim if succeeds {
+    every boundary in result {
+      boundary.condition is :insulated
+        or (boundary.places is [:edge(side)]
+          and any cell, content in cells { content is :solid(_) and grid.is_on(side, cell) })
+    }
+  }
+
   var conditions = [Condition.insulated; 4], given = Set<Side>()
   for statement in sheet.all(:edge) {
     [name, ..] = statement.words else fail statement.wrong_form()
@@ -177,6 +193,8 @@ fn has_solid_on(side: Side, grid: Grid, cells: [Content]) -> Bool {
 }
 
 fn read_faces_and_rims(statements: [Statement], legend: Legend) -> List<Boundary> {
+  claim if succeeds { result.size == statements.size and have_own_places(result) }
+
   var boundaries = List<Boundary>()
   for statement in statements {
     boundary = if statement.keyword is :face {
@@ -231,6 +249,14 @@ fn read_rim(statement: Statement, legend: Legend) -> Boundary {
 
 // The statements are those of the plate's last boundaries.
 fn refuse_idle(plate: Plate, statements: [Statement]) {
+  claim if succeeds {
+    every id, boundary in plate.boundaries {
+      id < plate.boundaries.size - statements.size
+        or boundary.condition is :insulated
+        or plate.covers_a_cell(boundary)
+    }
+  }
+
   if statements.is_empty() { return }  // This saves a pass over the map.
   is_used = plate.boundaries_in_use()
   for at, statement in statements {

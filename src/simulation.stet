@@ -6,7 +6,7 @@ import ./grid { Cell }
 import ./implicit
 import ./ledger { Ledger }
 import ./nanos { Nanos }
-import ./network { Network, are_in_order }
+import ./network { Contact, Network, are_in_order }
 import ./plate { ZoneId }
 import ./timetable { Switch }
 
@@ -143,9 +143,41 @@ spec fn is_switched(switches: [Switch], heater: ZoneId, before: F64, after: F64)
     or any switch in switches { switch.heater == heater and switch.watts == after }
 }
 
+// Adds the heat at one boundary's contacts to the joules that it has added, or that it has lost.
+spec fn plus_heat(
+  totals: (F64, F64),
+  id: Int,
+  contacts: [Contact],
+  flows: [F64],
+  seconds: F64,
+) -> (F64, F64) {
+  contact = contacts.last() else return totals
+  (added, lost) = plus_heat(totals, id, contacts[..contacts.size - 1], flows, seconds)
+  if contact.boundary != id { return (added, lost) }
+  joules = (flows.get(contacts.size - 1) else F64.nan()) * seconds
+  if joules > 0.0 { (added + joules, lost) } else { (added, lost - joules) }
+}
+
+spec fn Simulation.totals(self, id: Int) -> (F64, F64) {
+  (@from_outside.get(id) else F64.nan(), @to_outside.get(id) else F64.nan())
+}
+
 fn Simulation.count_energy(edit self, contact_flows: [F64], seconds: F64) {
+  // The heat at each contact is counted once, for its own boundary and no other.
+  claim every id in 0..@from_outside.size {
+    identical(
+      @totals(id),
+      plus_heat((old self).totals(id), id, @network.contacts, contact_flows, seconds),
+    )
+  }
+
   for zone, watts in @powers { @from_heaters[zone] += watts * seconds }
   for at, contact in @network.contacts {
+    invariant every id in 0..@from_outside.size {
+      done = @network.contacts[..at]
+      identical(@totals(id), plus_heat((old self).totals(id), id, done, contact_flows, seconds))
+    }
+
     joules = contact_flows[at] * seconds
     id = contact.boundary
     if joules > 0.0 { @from_outside[id] += joules } else { @to_outside[id] -= joules }
