@@ -47,10 +47,12 @@ and also have a space or tab after it. Any other `#` there is refused, unless it
 | `start TEMPERATURE` | Every cell's temperature at time 0. Required. |
 | `material LETTER NAME conductivity K density D specific-heat C` | A material, in W/(m K), kg/m³ and J/(kg K). |
 | `heater LETTER NAME of MATERIAL-LETTER` | A heater that's made of that material. |
-| `cutout LETTER` | A hole. Its rim is insulated. |
+| `cutout LETTER` | A hole. It has no temperature, and passes no heat between cells. |
 | `edge SIDE insulated` | The default. The sides are `left`, `right`, `top` and `bottom`. |
 | `edge SIDE held TEMPERATURE` | That side's outer surface stays at the temperature. |
 | `edge SIDE air TEMPERATURE film H` | Air cools that side, with a film coefficient in W/(m² K). |
+| `face FACE CONDITION [in LETTERS]` | The `front` or `back` face of the cells drawn with those letters. Without letters, it's for all the rest. |
+| `rim CUTOUT-LETTER CONDITION` | Each side that a solid cell shares with a cutout of that letter. |
 | `power HEATER-LETTER WATTS at SECONDS` | The heater's total power from then on: 0, or from 1e-12 to 1e12. It's off at first. |
 | `method explicit` or `method implicit` | Forward or backward Euler. Required. |
 | `step SECONDS`, `until SECONDS` | The longest step, and when the run ends. Required. |
@@ -59,7 +61,9 @@ and also have a space or tab after it. Any other `#` there is refused, unless it
 | `sample every SECONDS` | How often probes are read. By default, a tenth of the run. |
 | `heatmap at SECONDS` | Draws the plate at that time. With none, it's drawn at the end. |
 
-A side of the map that has only cutouts can't be held or cooled, and such an edge is refused.
+A CONDITION is `insulated`, which is the default, `held TEMPERATURE` or `air TEMPERATURE film H`, as
+for an edge. A held or cooled statement that covers no solid cell is refused, such as an edge whose
+side of the map has only cutouts. So is an edge, a face, a face's letter or a rim that's given twice.
 
 The implicit method takes a step of any length, but either method's error grows with the step.
 Halve the step to see whether an answer has settled.
@@ -68,6 +72,21 @@ A switch cuts a step short, and each new length of step costs the implicit metho
 steps on a large plate. It remembers the last four lengths, so a regular cycle runs at full speed.
 For an irregular timetable, put the switches on multiples of the step.
 
+## Cooling faces and rims
+
+A thin plate loses most of its heat through its faces. examples/spreader.plate is a 100 x 100 x 2 mm
+aluminum plate with a 10 W chip. With air on its edges alone, it passes 580 C in an hour. With these
+lines too, it averages 73 C:
+
+    face front air 25 film 10
+    face back air 25 film 10
+
+To put a heat sink under the chip, add `face back air 25 film 2000 in H`. To run water through a hole
+that's drawn with `o`, add `cutout o` and `rim o air 15 film 3000`. An outline that isn't a rectangle
+is cooled by the rim of the cutouts around it, and by `edge` where it meets the map's sides.
+
+Radiation isn't modeled.
+
 ## Reading the results
 
 A limit that's crossed lists its overheated regions after the step that crossed it, and again when
@@ -75,13 +94,14 @@ the most cells were over, if that's later. If those lists leave out a cell that 
 one, `Overheated at any time:`, has all the cells that ever were.
 
 - Every limit is a highest temperature.
-- Limits are checked at the centers of cells, so an edge's surface can be hotter. With an edge held
+- Limits are checked at the centers of cells, so a surface can be hotter. With an edge held
   at 105, a limit of 100 may be "never crossed".
 - `in LETTERS` means the cells drawn with those letters. A heater counts only if its own letter is
   given, whatever it's made of.
 - A crossing's time is rounded to the third digit of its step's length, or to a second if that's
   finer, but never out of that step. Shorten the step for a finer one.
-- The plate's flat faces and the rims of cutouts are insulated. The edges are the map's four sides.
+- Each held or cooled statement has its own lines in the ledger, such as `at the back face in H` or
+  `at the rim of o`. A line of zero is left out.
 
 ## What's proved, and what's tested
 
@@ -94,18 +114,18 @@ read, and stop at the values that the report is written from. They're numbered a
    - Only tested: the bound's formula.
 2. **Heat between neighbors.**
    - Proved: each pair of solid neighbors has exactly one link, whose conductance is positive, and no
-     other cells are linked. Each solid cell has one heat capacity, and one contact with each held or
-     cooled edge that it's on. Every explicit step crosses each link and contact once, takes from one
+     other cells are linked. Each solid cell has one heat capacity, and one contact for each of its held
+     or cooled surfaces. Every explicit step crosses each link and contact once, takes from one
      cell the same watts that it gives to the other, and warms each cell by its total, except
      that a rise under 1e-150 degrees counts as none.
    - Only tested: the formulas for conductances and capacities, the implicit method's temperatures,
      and that the ledger balances.
 3. **Cutouts.**
-   - Proved: no cutout has a heat capacity, a link or a contact with an edge. After any number of
+   - Proved: no cutout has a heat capacity, a link or a contact. After any number of
      steps of either method, none has a temperature or any of a heater's power.
 4. **Regions.**
    - Proved: the regions list each overheated cell exactly once and no other cell. Two such cells
-     that share a face are in the same region, each region is in one piece, and none is empty. The
+     that share a side are in the same region, each region is in one piece, and none is empty. The
      cells recorded as overheated are just those of the limit that were over it at the time given.
    - Only tested: that "most widely" is the first time that the most cells were over.
 5. **Crossings.**
@@ -131,16 +151,27 @@ read, and stop at the values that the report is written from. They're numbered a
      it repeats their cells when it's there.
 8. **No false hot spot.**
    - Proved: none of those lists has any other cell. By rule 4, its regions have each cell once.
+9. **One condition for each surface.**
+   - Proved: at most one statement covers each side and face of a solid cell, and none covers a side
+     between two solid cells. A surface has exactly one contact if its statement is held or cooled, at
+     that statement's temperature, and otherwise has none.
+   - Only tested: that the implicit method crosses each contact once.
+10. **Each statement's own lines.**
+    - Proved: each contact belongs to the statement that covers its surface. Counting a step's energy
+      adds each contact's heat once, to that statement's added or lost total and to no other.
+    - Only tested: the heat that an implicit step reports for each contact, that each step is counted
+      once, and that those totals start at zero and are the ones printed.
 
-One thing is proved of reading a design: each held or cooled edge that's accepted has a solid cell on
-its side.
+Two things are proved of reading a design: each held or cooled edge, face or rim that's accepted
+covers a solid cell, and no face, face's letter or rim is accepted twice. That no edge is, which rule 9
+also needs, is checked whenever a plate is read.
 
 Also only tested: the rest of reading designs, which includes finding a limit's cells, and probes,
 heat maps and all that's printed. Temperatures are compared with textbook solutions. Random plates,
-with several limits and two heaters, are compared with an independent model on their refusals,
+with faces, rims, limits and two heaters, are compared with an independent model on their refusals,
 crossings, peaks, regions, printed lists, probes, heat maps' temperatures and each line of the ledger.
 
 The ledger's entries are counted separately, and its last line shows what rounding has left over.
 That's tested to be under a billionth of the total, in short runs of small plates over the whole
-range of sizes and powers that's accepted. Heat from an edge can go missing if it's too faint to warm
-a cell by 1e-150 degrees in a step (NOTES.md).
+range of sizes and powers that's accepted. Heat from an edge, a face or a rim can go missing if it's
+too faint to warm a cell by 1e-150 degrees in a step (NOTES.md).
