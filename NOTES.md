@@ -16,13 +16,17 @@ None.
 9. Every surface of a solid cell exchanges heat under just one condition, once, and an insulated one
    exchanges none.
 10. Heat through faces and rims is on its own statement's lines, and the ledger still balances.
+11. Each film acts for exactly the time that it's given, however the steps fall.
 
 ## Other rules
 - A cell allows an explicit step of up to its heat capacity over the sum of its conductances: to its
   neighbors, and at its edges, faces and rims. The refusal names the cell that allows least, and rounds
   its bound down.
-- A step is cut short at a heater's switch and at the end. Probes, heat maps and crossings are
-  interpolated within a step, so asking for them never changes the run.
+- Where films change, an explicit step has to suit each set of films that act together before the end,
+  even a set that lasts less than a step. It's checked before the run starts, and the refusal is for
+  the least that any cell allows at any time.
+- A step is cut short at a heater's switch, at a film's change and at the end. Probes, heat maps and
+  crossings are interpolated within a step, so asking for them never changes the run.
 - A cell is over a limit when it's more than a millionth of a degree above it. One that starts over
   it crosses at time 0.
 - An exact tie between cells goes to the first in reading order. Between mirror-image cells, rounding
