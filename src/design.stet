@@ -3,7 +3,7 @@ import ./grid { Cell }
 import ./limits { Limit }
 import ./nanos { Interval, Nanos }
 import ./plate { Plate }
-import ./plate_reader { celsius, read_plate }
+import ./plate_reader { celsius, read_plate, read_time }
 import ./sheet { Sheet, Statement }
 import ./timetable { Switch, Timetable, Watts }
 
@@ -42,11 +42,6 @@ pub fn Design.read(text: Str) -> Design {
 
 fn read_method(statement: Statement) -> Method {
   Method.from_name(statement.only_word()) else fail statement.wrong_form()
-}
-
-fn read_time(statement: Statement, word: Str) -> Nanos {
-  nanos.parse(word)
-    else fail statement.mistake("'{word}' isn't from 0 to 1e9 seconds, in whole nanoseconds")
 }
 
 fn read_interval(statement: Statement) -> Interval { interval(statement, statement.only_word()) }

@@ -210,7 +210,7 @@ fn contact_at(plate: Plate, cell: Cell, surface: Surface) -> Contact? {
   (outside, film_resistance) = match plate.boundaries[boundary].condition {
     :insulated => return none
     :held(temperature) => (temperature, 0.0)
-    :air(temperature, film) => (temperature, 1.0 / (film * area(plate, surface)))
+    :air(temperature, films) => (temperature, 1.0 / (films.first * area(plate, surface)))
   }
 
   resistance = half_resistance(plate, cell, surface) + film_resistance

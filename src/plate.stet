@@ -1,4 +1,5 @@
 // The part as its designer drew it. Units are SI, with temperatures in degrees Celsius.
+import ./films { Films }
 import ./grid { Cell, Grid, Side }
 
 // These ranges are far wider than any real part needs. They keep every product of a run finite,
@@ -21,11 +22,10 @@ pub type ZoneId = Size
 // What a cell of the map is.
 pub type Content = solid(zone: ZoneId) | cutout(letter: Char)
 
-// Air's `film` is its heat transfer coefficient, in W/(m^2 K).
 pub type Condition =
   | insulated
   | held(temperature: Celsius)
-  | air(temperature: Celsius, film: Positive)
+  | air(temperature: Celsius, films: Films)
 
 pub type Face = front | back
 

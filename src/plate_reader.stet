@@ -1,5 +1,7 @@
 // Reads the statements that describe the part itself, and its map.
+import ./films { Change, Films }
 import ./grid { Grid, Side }
+import ./nanos { Interval, Nanos }
 import ./plate {
   Boundary, Celsius, Condition, Content, Face, Material, Place, Plate, Positive, Zone,
   have_own_places, surfaces,
@@ -52,6 +54,11 @@ fn positive(statement: Statement, word: Str) -> Positive {
 pub fn celsius(statement: Statement, word: Str) -> Celsius {
   Celsius.of(statement.number(word))
     else fail statement.mistake("{word} isn't a temperature from -273.15 to 1e12")
+}
+
+pub fn read_time(statement: Statement, word: Str) -> Nanos {
+  nanos.parse(word)
+    else fail statement.mistake("'{word}' isn't from 0 to 1e9 seconds, in whole nanoseconds")
 }
 
 fn read_cell_size(statement: Statement) -> (Positive, Positive) {
@@ -151,10 +158,24 @@ fn read_condition(statement: Statement, words: [Text]) -> Condition {
   match words {
     ["insulated"] => :insulated
     ["held", temperature] => :held(celsius(statement, temperature))
-    ["air", temperature, "film", film] =>
-      :air(celsius(statement, temperature), positive(statement, film))
+    ["air", temperature, "film", first, ..] =>
+      :air(celsius(statement, temperature), read_films(statement, first, words[4..]))
     else => fail statement.wrong_form()
   }
+}
+
+fn read_films(statement: Statement, first: Str, rest: [Text]) -> Films {
+  var films = Films.new(positive(statement, first))
+  for words in rest.chunks(4) {
+    ["then", film, "at", seconds] = words else fail statement.wrong_form()
+    time = Interval.of(read_time(statement, seconds))
+      else fail statement.mistake("the time of a 'then' has to be more than 0")
+    if not films.add(Change { time, film: positive(statement, film) }) {
+      fail statement.mistake("the 'then' at {seconds} s has to be later than the one before it")
+    }
+  }
+
+  films
 }
 
 fn read_edges(sheet: Sheet, grid: Grid, cells: [Content]) -> List<Boundary> {

@@ -1,5 +1,5 @@
 import random
-import ./samples { has_only_cutouts, unit_text }
+import ./samples { has_only_cutouts, unit_plate, unit_text }
 
 const sample = """
   cell 0.01 0.02
@@ -30,7 +30,7 @@ test "a plate is read, whatever the order of its statements" {
     boundaries: [
       Boundary { name: "left edge", places: [:edge(:left)], condition: :held(10.0) },
       Boundary { name: "right edge", places: [:edge(:right)], condition: :insulated },
-      Boundary { name: "top edge", places: [:edge(:top)], condition: :air(25.0, 30.0) },
+      Boundary { name: "top edge", places: [:edge(:top)], condition: :air(25.0, Films.new(30.0)) },
       Boundary { name: "bottom edge", places: [:edge(:bottom)], condition: :insulated },
     ],
     start: -5.0,
@@ -161,4 +161,51 @@ test "a held or cooled rim needs one side of a solid cell, and an insulated one 
 test "a cooled rim doesn't give an edge of cutouts anything to act on" {
   expect mistake_in("rim . held 5; edge right held 5", "A.")
     == "line 9: the right side has only cutouts, so this edge would do nothing"
+}
+
+test "a film can change on an edge, a face or a rim, and a face's letters come last" {
+  (place, scope) = each(("edge left", ""), ("face back", ""), ("face back", "in H"), ("rim .", ""))
+  plate = unit_plate("{place} air 25 film 10 then 60 at 1e-9 then 60 at 1e9 {scope}", "AH.")
+  var films = Films.new(10.0)
+  for time in [1, nanos.longest] { expect films.add(Change { time, film: 60.0 }) }
+  expect plate.boundaries.count(boundary => boundary.condition == :air(25.0, films)) == 1
+}
+
+test "a change needs a film and a time in range, and the times have to rise from above 0" {
+  (changes, message) = each(
+    ("then 2 at 0", "the time of a 'then' has to be more than 0"),
+    ("then 2 at 5 then 3 at 5.0", "the 'then' at 5.0 s has to be later than the one before it"),
+    ("then 2 at 5 then 3 at 4", "the 'then' at 4 s has to be later than the one before it"),
+    ("then 0 at 5", "0 has to be positive, from 1e-12 to 1e12"),
+    ("then 2e12 at 5", "2e12 has to be positive, from 1e-12 to 1e12"),
+    ("then off at 5", "'off' isn't a number"),
+    ("then 2 at -1", "'-1' isn't from 0 to 1e9 seconds, in whole nanoseconds"),
+    ("then 2 at 2e9", "'2e9' isn't from 0 to 1e9 seconds, in whole nanoseconds"),
+    ("then 2 at 1e-10", "'1e-10' isn't from 0 to 1e9 seconds, in whole nanoseconds"),
+  )
+  place = each("edge left", "face back", "rim .")
+  expect mistake_in("{place} air 5 film 1 {changes}", "A.") == "line 8: {message}"
+}
+
+test "a 'then' that's unfinished, or doesn't follow a film, is refused" {
+  condition = each(
+    "air 5 film 1 then",
+    "air 5 film 1 then 2",
+    "air 5 film 1 then 2 at",
+    "air 5 film 1 then 2 at 3 then",
+    "air 5 film 1 then 2 after 3",
+    "air 5 film 1 in A then 2 at 3",
+    "air 5 then 2 at 3",
+    "held 5 then 2 at 3",
+    "insulated then 2 at 3",
+  )
+  message = mistake_in("{each("edge left", "face back", "rim .")} {condition}", "A.")
+  expect message.starts_with("line 8: expected '") and message.contains("[then H at SECONDS]...")
+}
+
+test "letters don't finish a 'then'" {
+  condition = "air 5 film 1 then 2 at in A"
+  expect mistake_in("face back {condition}", "A.").starts_with("line 8: expected 'face ")
+  expect mistake_in("{each("edge left", "rim .")} {condition}", "A.")
+    == "line 8: 'in' isn't from 0 to 1e9 seconds, in whole nanoseconds"
 }

@@ -7,9 +7,9 @@ pub table Keyword | form: Str {
   material        | "material LETTER NAME conductivity K density D specific-heat C"
   heater          | "heater LETTER NAME of MATERIAL-LETTER"
   cutout          | "cutout LETTER"
-  edge            | "edge SIDE (insulated | held TEMPERATURE | air TEMPERATURE film H)"
-  face            | "face (front | back) (insulated | held TEMPERATURE | air TEMPERATURE film H) [in LETTERS]"
-  rim             | "rim CUTOUT-LETTER (insulated | held TEMPERATURE | air TEMPERATURE film H)"
+  edge            | "edge SIDE (insulated | held TEMPERATURE | air TEMPERATURE film H [then H at SECONDS]...)"
+  face            | "face (front | back) (insulated | held TEMPERATURE | air TEMPERATURE film H [then H at SECONDS]...) [in LETTERS]"
+  rim             | "rim CUTOUT-LETTER (insulated | held TEMPERATURE | air TEMPERATURE film H [then H at SECONDS]...)"
   power           | "power HEATER-LETTER WATTS at SECONDS"
   method          | "method (explicit | implicit)"
   step            | "step SECONDS"
