@@ -3,6 +3,7 @@ import ./faint
 import ./grid { Cell }
 import ./nanos { Interval, Nanos }
 import ./network { Network, Node, are_in_order }
+import ./plate { Plate }
 
 // The longest explicit step that a cell can take. In a longer one it would give away more heat than
 // it has over its neighbors, and end up colder than all of them.
@@ -42,6 +43,33 @@ pub fn refusal(network: Network, step: Interval) -> StepBound? {
 
   tightest = try step_bounds(network).min_by(bound => bound.longest)
   if step > tightest.longest { tightest } else { none }
+}
+
+// The same for a whole run, given its network at time 0. Films that never act together aren't
+// added up, since that could refuse a step that's safe.
+pub fn refusal_until(
+  network: Network,
+  plate: Plate,
+  step: Interval,
+  until: Interval,
+) -> StepBound? {
+  var tightest = refusal(network, step), time = plate.steady_until(0, until)
+  if time == until { return tightest }  // This saves copying the network.
+
+  var later = copy network
+  while time < until {
+    later = later.with_films(plate, plate.films_at(time))
+    tightest = tighter(tightest, refusal(later, step))
+    time = plate.steady_until(time, until)
+  }
+
+  tightest
+}
+
+fn tighter(one: StepBound?, other: StepBound?) -> StepBound? {
+  first = one else return other
+  second = other else return one
+  if (second.longest, second.cell) < (first.longest, first.cell) { second } else { first }
 }
 
 // Each solid cell stores the heat that crosses its surfaces, and each of them is crossed once.

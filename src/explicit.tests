@@ -38,3 +38,35 @@ test "a step moves heat down the slope, in from a heater and out by an edge" {
     advance(Network.of(unit_plate("edge right held 20", "AAA")), edit rises, [2.0, 0.0, 0.0], 0.25)
   expect rises == [6.5, 3.0, 1.0] and edge_flows == [-8.0]
 }
+
+// The run lasts 10 s. Films of 2 and 6 give a cell of A conductances of 1 and 1.5 W/K.
+fn run_refusal(statements: Str, rows: Str, step: Interval) -> StepBound? {
+  plate = unit_plate(statements, rows)
+  refusal_until(Network.of(plate), plate, step, 10 * nanos.per_second)
+}
+
+test "the strongest film sets the bound, whenever and however briefly it acts" {
+  films = each("6 then 2 at 1", "2 then 6 at 9.999999999", "2 then 6 at 1 then 2 at 1.000000001")
+  statement = "{each("edge left", "face back", "rim .")} air 20 film {films}"
+  expect run_refusal(statement, "A.", 666_666_666) is none
+  expect run_refusal(statement, "A.", each(666_666_667, nanos.longest))
+    == StepBound { cell: 0, longest: 666_666_666 }
+}
+
+test "a film that starts at or after the end doesn't count toward the bound" {
+  statement = "face back air 20 film 2 then 6 at {each(10, 11)}"
+  expect run_refusal(statement, "A", nanos.per_second) is none
+}
+
+test "two films are added up only while they act together" {
+  (start, longest) = each(("5", 400_000_000), ("4.999999999", 333_333_333))
+  faces = "face front air 20 film 6 then 2 at 5; face back air 20 film 2 then 6 at {start}"
+  expect run_refusal(faces, "A", longest + 1)?.longest == longest
+}
+
+test "of two cells with the same bound at different times, the first is named" {
+  (early, late) = each(("A", "H"), ("H", "A"))
+  faces =
+    "face back air 20 film 6 then 2 at 5 in {early}; face back air 20 film 2 then 6 at 5 in {late}"
+  expect run_refusal(faces, "A.H", nanos.per_second)?.cell == 0
+}

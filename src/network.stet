@@ -4,7 +4,7 @@
 // A run keeps each temperature as its rise above the starting one. That way a plate at rest stays
 // exactly at rest, and a little heat isn't rounded away in a warm plate.
 import ./grid { Cell, Side }
-import ./plate { BoundaryId, Plate, Surface, ZoneId, surfaces }
+import ./plate { BoundaryId, Plate, Positive, Surface, ZoneId, surfaces }
 
 // A solid cell. Its capacity is in J/K.
 pub data Node { cell: Cell, zone: ZoneId, capacity: F64 }
@@ -22,7 +22,13 @@ pub data Contact {
 }
 
 // Lists of temperatures and watts have `cell_count` items, one for each cell of the map.
-pub data Network { cell_count: Size, nodes: List<Node>, links: List<Link>, contacts: List<Contact> }
+pub data Network {
+  cell_count: Size,
+  nodes: List<Node>,
+  links: List<Link>,
+  contacts: List<Contact>,
+  films: List<Positive?>,  // the ones that the contacts conduct through, by boundary
+}
 
 // Cutouts never carry heat: nothing in the network stores it in one, or leads it to or from one.
 pub spec fn Network.avoids_cutouts(self, plate: Plate) -> Bool {
@@ -76,6 +82,7 @@ spec fn follows_boundary(plate: Plate, contact: Contact) -> Bool {
   }
 }
 
+// The network at time 0.
 pub fn Network.of(plate: Plate) -> Network {
   claim result.avoids_cutouts(plate)
   claim result.cell_count == plate.cells.size
@@ -112,7 +119,17 @@ pub fn Network.of(plate: Plate) -> Network {
     nodes: nodes_of(plate),
     links: links_of(plate),
     contacts: contacts_of(plate),
+    films: plate.films_at(0),
   }
+}
+
+pub fn Network.with_films(take self, plate: Plate, take films: List<Positive?>) -> Network {
+  for edit contact in @contacts {
+    contact.conductance = conductance(plate, contact.cell, contact.surface, films[contact.boundary])
+  }
+
+  @films = films
+  self
 }
 
 fn nodes_of(plate: Plate) -> List<Node> {
@@ -207,20 +224,25 @@ fn contact_at(plate: Plate, cell: Cell, surface: Surface) -> Contact? {
   }
 
   boundary = try plate.boundary_at(cell, surface)
-  (outside, film_resistance) = match plate.boundaries[boundary].condition {
+  condition = plate.boundaries[boundary].condition
+  outside = match condition {
     :insulated => return none
-    :held(temperature) => (temperature, 0.0)
-    :air(temperature, films) => (temperature, 1.0 / (films.first * area(plate, surface)))
+    :held(temperature) | :air(temperature, _) => temperature
   }
 
-  resistance = half_resistance(plate, cell, surface) + film_resistance
   Contact {
     cell,
     surface,
     boundary,
-    conductance: 1.0 / resistance,
+    conductance: conductance(plate, cell, surface, condition.film_at(0)),
     outside_rise: outside - plate.start,
   }
+}
+
+// From the center of a cell to the outside, through the film if there is one.
+fn conductance(plate: Plate, cell: Cell, surface: Surface, film: Positive?) -> F64 {
+  film_resistance = film.map(coefficient => 1.0 / (coefficient * area(plate, surface))) else 0.0
+  1.0 / (half_resistance(plate, cell, surface) + film_resistance)
 }
 
 fn area(plate: Plate, surface: Surface) -> F64 {

@@ -63,3 +63,13 @@ test "a rim around the plate conducts just as its four edges would" {
 
   expect found[0].size == 6 and found[1] == found[0]
 }
+
+test "a network with later films is the one that a plate would have if it began with them" {
+  others = "edge left held 30; face back air 0 film 2"
+  plate = unit_plate(
+    "{others}; face back air 5 film 1 then 6 at 1 in B; rim . air 9 film 3 then 4 at 2",
+    "AB.",
+  )
+  later = unit_plate("{others}; face back air 5 film 6 in B; rim . air 9 film 3", "AB.")
+  expect Network.of(plate).with_films(plate, plate.films_at(1_000_000_000)) == Network.of(later)
+}

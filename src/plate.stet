@@ -1,6 +1,7 @@
 // The part as its designer drew it. Units are SI, with temperatures in degrees Celsius.
 import ./films { Films }
 import ./grid { Cell, Grid, Side }
+import ./nanos { Nanos }
 
 // These ranges are far wider than any real part needs. They keep every product of a run finite,
 // and every divisor above zero.
@@ -26,6 +27,11 @@ pub type Condition =
   | insulated
   | held(temperature: Celsius)
   | air(temperature: Celsius, films: Films)
+
+pub fn Condition.film_at(self, time: Nanos) -> Positive? {
+  :air(_, films) = self else return none
+  films.at(time)
+}
 
 pub type Face = front | back
 
@@ -165,6 +171,22 @@ pub fn Plate.boundaries_in_use(self) -> List<Bool> {
   }
 
   is_used
+}
+
+// Each boundary's film at that time. Only air has one.
+pub fn Plate.films_at(self, time: Nanos) -> List<Positive?> {
+  @boundaries.map(boundary => boundary.condition.film_at(time))
+}
+
+// When a film next changes, or `until` if none does before then.
+pub fn Plate.steady_until(self, now: Nanos, until: Nanos) -> Nanos {
+  var end = until
+  for boundary in @boundaries {
+    :air(_, films) = boundary.condition else continue
+    if films.next_change(now) is some(time) { end = min(end, time) }
+  }
+
+  end
 }
 
 pub fn Plate.solid_cells(self) -> List<Cell> {

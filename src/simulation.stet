@@ -52,13 +52,10 @@ pub spec fn Simulation.follows_timetable(self) -> Bool {
 
 pub fn Simulation.new(design: Design) -> Simulation {
   // A run is refused exactly when its step is explicit and too long for a cell.
-  claim fails
-    == (design.method is :explicit
-      and explicit.refusal(Network.of(design.plate), design.step) is not none)
-
-  claim if fails too_long {
-    explicit.refusal(Network.of(design.plate), design.step) == too_long.bound
-  }
+  spec refusal =
+    explicit.refusal_until(Network.of(design.plate), design.plate, design.step, design.until)
+  claim fails == (design.method is :explicit and refusal is not none)
+  claim if fails too_long { refusal == too_long.bound }
 
   claim if succeeds { result.follows_timetable() }
   claim if succeeds { identical(result.network, Network.of(design.plate)) }
@@ -72,7 +69,10 @@ pub fn Simulation.new(design: Design) -> Simulation {
   network = Network.of(design.plate)
   stepper: Stepper = match design.method {
     :explicit => {
-      if explicit.refusal(network, design.step) is some(bound) { fail StepTooLong { bound } }
+      if explicit.refusal_until(network, design.plate, design.step, design.until) is some(bound) {
+        fail StepTooLong { bound }
+      }
+
       :explicit
     }
     :implicit => :implicit(implicit.Stepper.new(design.plate, network))

@@ -22,7 +22,8 @@ pub data Study {
 
 pub fn Study.run(design: Design) -> Study {
   // An explicit step that's too long is refused for its cell, and no longer step is ever taken.
-  spec refusal = explicit.refusal(Network.of(design.plate), design.step)
+  spec refusal =
+    explicit.refusal_until(Network.of(design.plate), design.plate, design.step, design.until)
   claim fails == (design.method is :explicit and refusal is not none)
   claim if fails too_long { refusal == too_long.bound }
   claim if succeeds {
