@@ -1,19 +1,21 @@
 // The implicit method (backward Euler): heat flows as the temperatures at the end of a step say.
 // However long the step, it doesn't overshoot or ring.
-import lru { Lru }
 import ./grid { Cell }
 import ./network { Contact, Network }
-import ./plate { Plate }
+import ./plate { Plate, Positive }
 import ./solver { Factors, Solver }
 
-// Factoring costs much more than solving, and each length of step needs its own. A heater that's
-// switched in a cycle cuts steps to the same few lengths again and again, so the latest are kept.
-// Each takes a lot of memory. Four are enough for two heaters that come on together.
-const lengths_kept = 4
+// Factoring costs much more than solving, and each length of step needs its own for each set of
+// films. A heater or a fan that's switched in a cycle needs the same few again and again, so the
+// latest are kept. Each takes a lot of memory. Four are enough for two heaters that come on
+// together, or for one fan.
+const factorings_kept = 4
+
+type Factoring { seconds: F64, films: List<Positive?>, factors: Factors }
 
 pub type Stepper {
   solver: Solver,
-  factored: Lru<u64, Factors>,  // by the bits of a step's seconds
+  factorings: List<Factoring>,  // in the order that they were last used
 }
 
 pub spec fn Stepper.solves_for(self, cell: Cell) -> Bool { @solver.has(cell) }
@@ -26,10 +28,7 @@ pub fn Stepper.new(plate: Plate, network: Network) -> Stepper {
   var order = List<Cell>()
   whole = Block { top: 0, left: 0, bottom: plate.grid.rows, right: plate.grid.columns }
   dissect(plate, whole, edit order)
-  Stepper {
-    solver: Solver.new(order, network.links),
-    factored: Lru.new(max_entries: lengths_kept, max_weight: lengths_kept),
-  }
+  Stepper { solver: Solver.new(order, network.links), factorings: [] }
 }
 
 // `heating` is the watts that heaters put into each cell. Returns the watts that came in at each
@@ -49,10 +48,7 @@ pub fn Stepper.advance(
       or identical(rises[cell], (old rises)[cell])
   }
 
-  if @factored.find_index(seconds.bits()) is none {
-    _ = @factored.put(seconds.bits(), @solver.factor(grounds(network, seconds)), weight: 1)
-  }
-
+  @factor(network, seconds)
   before = copy rises
   @solve_above(0.0, network, edit rises, heating, seconds)
   var contact_flows = network.contacts.map(contact => contact.inflow(rises))
@@ -74,6 +70,20 @@ pub fn Stepper.advance(
   }
 
   contact_flows
+}
+
+// Puts this step's factoring last.
+fn Stepper.factor(edit self, network: Network, seconds: F64) {
+  kept =
+    @factorings.find_last_where(each => each.seconds == seconds and each.films == network.films)
+  if kept is some(found) {
+    for at in found + 1..@factorings.size { @factorings.swap(at - 1, at) }
+    return
+  }
+
+  factors = @solver.factor(grounds(network, seconds))
+  @factorings.push(Factoring { seconds, films: network.films, factors })
+  if @factorings.size > factorings_kept { _ = @factorings.remove(0) }
 }
 
 // Replaces each rise with how far above `base` it is when the step ends.
@@ -101,8 +111,8 @@ fn Stepper.solve_above(
     rises[contact.cell] += contact.conductance * (contact.outside_rise - base)
   }
 
-  at = @factored.peek_index(seconds.bits()) else panic("this length of step has been factored")
-  @solver.solve(@factored.value(at), edit rises)
+  factoring = @factorings.last() else panic("this step has been factored")
+  @solver.solve(factoring.factors, edit rises)
 }
 
 // When a cell is almost at its contact's temperature, their difference is largely rounding, which a

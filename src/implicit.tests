@@ -7,10 +7,31 @@ test "a step's answer doesn't depend on the lengths of the steps before it" (len
   heating = [0.0, 5.0, 0.0, 0.0, 0.0, 0.0]
   var stepper = Stepper.new(plate, network), rises = List.filled(6, 0.0)
   for length in lengths {
-    seconds = F64(1 + length % (2 * lengths_kept)) / 10.0
+    seconds = F64(1 + length % (2 * factorings_kept)) / 10.0
     var fresh = Stepper.new(plate, network), expected = copy rises
     expected_flows = fresh.advance(network, edit expected, heating, seconds)
     flows = stepper.advance(network, edit rises, heating, seconds)
     expect rises == expected and flows == expected_flows
+  }
+}
+
+// The two edges take turns with the same films.
+test "a step's answer doesn't depend on the films of the steps before it" (
+  steps: List<(u8, Bool)>,
+) {
+  plate = unit_plate(
+    "edge left air 90 film 2 then 6 at 1 then 2 at 3; edge top air 0 film 2 then 6 at 2",
+    "AHB BAA",
+  )
+  heating = [0.0, 5.0, 0.0, 0.0, 0.0, 0.0]
+  var stepper = Stepper.new(plate, Network.of(plate)), rises = List.filled(6, 0.0)
+  for (second, is_short) in steps {
+    network = Network.of(plate).with_films(plate, plate.films_at(Int(second % 4) * 1_000_000_000))
+    seconds = if is_short { 0.1 } else { 0.3 }
+    var fresh = Stepper.new(plate, network), expected = copy rises
+    expected_flows = fresh.advance(network, edit expected, heating, seconds)
+    flows = stepper.advance(network, edit rises, heating, seconds)
+    expect rises == expected and flows == expected_flows
+    expect stepper.factorings.size <= factorings_kept
   }
 }

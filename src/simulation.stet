@@ -17,6 +17,7 @@ type Stepper = explicit | implicit(implicit.Stepper)
 pub type Simulation {
   pub readonly design: read Design,
   network: Network,
+  steady_until: Nanos,  // when the network's films change, or else the run ends
   stepper: Stepper,
   pub readonly latest: Step,  // At first, this begins and ends at time 0.
   powers: List<F64>,          // watts, by zone
@@ -87,6 +88,7 @@ pub fn Simulation.new(design: Design) -> Simulation {
     from_outside: List.filled(design.plate.boundaries.size, 0.0),
     to_outside: List.filled(design.plate.boundaries.size, 0.0),
     network,
+    steady_until: design.plate.steady_until(0, design.until),
     stepper,
   }
 }
@@ -114,7 +116,8 @@ pub fn Simulation.step(edit self) {
 
   @latest.before = @latest.after
   @switch_heaters()
-  end = @design.timetable.step_end(@now(), @design.step, @design.until)
+  if @now() == @steady_until { @change_films() }
+  end = @design.timetable.step_end(@now(), @design.step, @steady_until)
   seconds = nanos.seconds(end - @now())
   contact_flows = match edit @stepper {
     :explicit => explicit.advance(@network, edit @latest.after.rises, @heating, seconds)
@@ -123,6 +126,12 @@ pub fn Simulation.step(edit self) {
 
   @count_energy(contact_flows, seconds)
   @latest.after.time = end
+}
+
+fn Simulation.change_films(edit self) {
+  plate = @design.plate
+  @network = @network.with_films(plate, plate.films_at(@now()))
+  @steady_until = plate.steady_until(@now(), @design.until)
 }
 
 fn Simulation.switch_heaters(edit self) {
