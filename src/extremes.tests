@@ -79,6 +79,25 @@ fn with_faces_and_rim(seed: u32, take text: Text) -> Text {
   text
 }
 
+// Changes each film a few times, at any scale of time.
+fn with_fans(seed: u32, text: Str) -> Text {
+  var rng = random.new(seed)
+  text.lines()
+    .map(line => {
+      (before, some(after)) = line.cut_text(" film ") else return "{line}"
+      (first, scope) = after.cut(' ')
+      var changes = ""
+      for exponent in -9..=8 {
+        if rng.chance(0.3) {
+          changes.add(" then {size(edit rng)} at {rng.between(1, 9)}e{exponent}")
+        }
+      }
+
+      "{before} film {first}{changes} {scope else ""}"
+    })
+    .join("\n")
+}
+
 fn is_balanced(ledger: Ledger) -> Bool {
   total = ledger.added() + ledger.lost()
   total.is_finite() and ledger.imbalance().abs() <= 1e-9 * total
@@ -90,7 +109,8 @@ test "the ledger balances to a billionth, over the whole range of sizes" (
   method: Method,
 ) {
   plain = extreme_text(seed, method)
-  text = if each(false, true) { with_faces_and_rim(cooling_seed, plain) } else { plain }
+  steady = if each(false, true) { with_faces_and_rim(cooling_seed, plain) } else { plain }
+  text = if each(false, true) { with_fans(cooling_seed, steady) } else { steady }
   study = Study.run(Design.read(text)) catch StepTooLong(_) {
     expect method is :explicit
     return

@@ -33,7 +33,8 @@ type Power { letter: u8, time: Int, watts: F64 }
 // A limit, for the cells that are drawn with these letters. With none, it's for the whole plate.
 type Ceiling { temperature: F64, letters: Text }
 
-type Condition = insulated | held(F64) | air(F64, F64)
+type Condition = insulated | held(F64) | air(F64, F64, List<Then>)
+type Then { film: F64, time: Int }
 
 // A statement for the "front", the "back" or a "rim". A face's may have no letters.
 type Cover { on: Text, letters: Text, condition: Condition }
@@ -66,7 +67,27 @@ fn random_condition(edit rng: random.Rng) -> Condition {
   match rng.below(3) {
     0 => :insulated
     1 => :held(100.0 * rng.float())
-    else => :air(100.0 * rng.float(), 0.1 + rng.float())
+    else => :air(100.0 * rng.float(), 0.1 + rng.float(), [])
+  }
+}
+
+// There are few of these films, so that one often comes back. Some are strong enough to matter to
+// an explicit step.
+fn Condition.with_fan(self, edit rng: random.Rng) -> Condition {
+  :air(temperature, first, _) = self else return self
+  var time = 0
+  :air(temperature, first, List.filled_by(rng.below(5), _ => {
+    time += 1 + rng.below(12)
+    Then { film: [first, 0.05, 3.0, 40.0][rng.below(4)], time }
+  }))
+}
+
+fn Sketch.with_fans(self, seed: u32) -> Sketch {
+  var rng = random.new(seed)
+  Sketch {
+    ..self,
+    edges: @edges.map(edge => edge.with_fan(edit rng)),
+    covers: @covers.map(cover => Cover { ..cover, condition: cover.condition.with_fan(edit rng) }),
   }
 }
 
@@ -139,7 +160,8 @@ fn Condition.text(self) -> Text {
   match self {
     :insulated => "insulated"
     :held(temperature) => "held {temperature}"
-    :air(temperature, film) => "air {temperature} film {film}"
+    :air(temperature, film, thens) => "air {temperature} film {film}"
+      + thens.map(then => " then {then.film} at {then.time}e-1").join("")
   }
 }
 
@@ -233,12 +255,23 @@ fn Sketch.is_idle(self, at: Int) -> Bool {
 }
 
 // `length` is the cell's, at right angles to this surface.
-fn Balance.open(edit self, cell: Int, entry: Int, condition: Condition, length: F64, area: F64) {
+fn Balance.open(
+  edit self,
+  cell: Int,
+  entry: Int,
+  condition: Condition,
+  time: Int,
+  length: F64,
+  area: F64,
+) {
   own = conductivity(@letter)
   (outside, weight) = match condition {
     :insulated => return
     :held(temperature) => (temperature, 2.0 * own * area / length)
-    :air(temperature, film) => (temperature, area / (0.5 * length / own + 1.0 / film))
+    :air(temperature, first, thens) => {
+      film = thens.last_where(then => then.time <= time)?.film else first
+      (temperature, area / (0.5 * length / own + 1.0 / film))
+    }
   }
 
   @openings.push(Opening { entry, weight, outside })
@@ -263,7 +296,7 @@ fn Sketch.balance(self, cell: Int, time: Int) -> Balance {
     }
 
     next = @beside(cell, down, across) else {
-      balance.open(cell, side, @edges[side], length, area)
+      balance.open(cell, side, @edges[side], time, length, area)
       continue
     }
 
@@ -273,13 +306,13 @@ fn Sketch.balance(self, cell: Int, time: Int) -> Balance {
       balance.weights[cell + down * columns + across] += weight
       balance.weights[cell] -= weight
     } else if @cover_on("rim", next) is some(at) {
-      balance.open(cell, 4 + at, @covers[at].condition, length, area)
+      balance.open(cell, 4 + at, @covers[at].condition, time, length, area)
     }
   }
 
   for face in ["front", "back"] {
     at = @cover_on(face, letter) else continue
-    balance.open(cell, 4 + at, @covers[at].condition, thickness, @width * @height)
+    balance.open(cell, 4 + at, @covers[at].condition, time, thickness, @width * @height)
   }
 
   balance
@@ -318,13 +351,38 @@ fn backward(balances: [Balance], now: [F64], seconds: F64) -> List<F64> {
 
 type Snapshot { time: Int, temperatures: List<F64> }
 
+// Whether a heater switches or a film changes.
+fn Sketch.has_event(self, time: Int) -> Bool {
+  var conditions = @covers.map(cover => cover.condition)
+  for side, edge in @edges {
+    if not has_only_cutouts(Side.all[side], @map) { conditions.push(edge) }
+  }
+
+  @powers.any(power => power.time == time)
+    or conditions.any(
+      condition => condition is :air(_, _, thens) and thens.any(then => then.time == time)
+    )
+}
+
+// The longest explicit step for each cell, in seconds, looking at every tenth of the run.
+fn Sketch.allowed_steps(self) -> List<F64> {
+  var allowed = List.filled(@map.size * @map[0].size, F64.infinity())
+  for time in 0..@until {
+    for cell, balance in @balances(time) {
+      allowed[cell] = min(allowed[cell], balance.capacity / balance.weights[cell].abs())
+    }
+  }
+
+  allowed
+}
+
 // The plate at time 0, and at the end of each step.
 fn Sketch.run(self, method: Str) -> List<Snapshot> {
   var now = List.filled(@map.size * @map[0].size, start), time = 0
   var history: List<Snapshot> = [Snapshot { time, temperatures: now }]
   while time < @until {
     var end = time + 1
-    while end < min(time + @step, @until) and @powers.all(power => power.time != end) { end += 1 }
+    while end < min(time + @step, @until) and not @has_event(end) { end += 1 }
     seconds = F64(end - time) / 10.0
     balances = @balances(time)
     now = if method == "explicit" {
@@ -415,16 +473,21 @@ test "a run agrees with the model, or is refused for a cell that would overshoot
 ) {
   drawn = random_sketch(seed)
   sketch = Sketch { ..drawn, covers: if each(true, false) { drawn.covers } else { [] } }
-  method = if is_explicit { "explicit" } else { "implicit" }
-  balances = sketch.balances(0)
-  overshoots = List.filled_by(balances.size, cell => {
-    -balances[cell].weights[cell] * F64(sketch.step) / 10.0 > balances[cell].capacity
-  })
+  check_run(sketch, is_explicit)
+}
 
+test "a run whose films change agrees with the model too" (seed: u32, fan_seed: u32) {
+  check_run(random_sketch(seed).with_fans(fan_seed), each(true, false))
+}
+
+fn check_run(sketch: Sketch, is_explicit: Bool) {
+  method = if is_explicit { "explicit" } else { "implicit" }
+  allowed = sketch.allowed_steps()
+  overshoots = allowed.map(seconds => F64(sketch.step) / 10.0 > seconds)
   design = Design.read(sketch.text(method))
   study = Study.run(design) catch too_long {
     expect is_explicit and overshoots[too_long.bound.cell]
-    check_bound(balances, too_long.bound)
+    check_bound(allowed, too_long.bound)
     return
   }
 
@@ -460,11 +523,7 @@ test "a design is refused just when a held or cooled face or rim covers no cell"
   expect idle.is_empty()
 }
 
-fn check_bound(balances: [Balance], bound: StepBound) {
-  allowed = List.filled_by(balances.size, cell => {
-    balances[cell].capacity / balances[cell].weights[cell].abs()
-  })
-
+fn check_bound(allowed: [F64], bound: StepBound) {
   expect allowed.all(seconds => allowed[bound.cell] <= seconds + 1e-9)
   expect -0.001 < allowed[bound.cell] * 1e9 - F64(bound.longest) < 1.0
 }
@@ -584,19 +643,20 @@ test "without heaters, no cell gets hotter or colder than everything around the 
   seed: u32,
   is_explicit: Bool,
 ) {
-  sketch = Sketch {
+  steady = Sketch {
     ..random_sketch(seed),
     powers: [],
-    edges: [:held(90.0), :air(5.0, 9.0), :held(5.0), :insulated],
+    edges: [:held(90.0), :air(5.0, 9.0, []), :held(5.0), :insulated],
     covers: each(
       [],
       [
         Cover { on: "front", letters: "H", condition: :held(90.0) },
-        Cover { on: "back", letters: "", condition: :air(5.0, 9.0) },
+        Cover { on: "back", letters: "", condition: :air(5.0, 9.0, []) },
       ],
     ),
   }
 
+  sketch = if each(false, true) { steady.with_fans(seed) } else { steady }
   design = Design.read(sketch.text(if is_explicit { "explicit" } else { "implicit" }))
   study = Study.run(design) catch too_long {
     Study.run(Design { ..design, step: too_long.bound.longest })

@@ -100,3 +100,21 @@ test "however faint the heat, no step leaves a rise subnormal" (
     expect not simulation.latest.after.rises.any(is_subnormal)
   }
 }
+
+// The cell is too heavy to warm, so it takes in 100 W through a film of 2, and 150 W through one
+// of 6.
+test "a film acts for just its own time, however the steps fall" (gap: u8, length: u8, step: u8) {
+  lead = "material L lead conductivity 1 density 1e12 specific-heat 1e12"
+  (on, off) = (1 + Int(gap), 2 + Int(gap) + length)
+  fan =
+    "{each("edge left", "face back", "rim .")} air 120 film 2 then 6 at {on}e-3 then 2 at {off}e-3"
+  (_, ledger) = finish(each(Method.all), "{lead}; {fan}; step {1 + Int(step)}e-3; until 0.6", "L.")
+  expect ledger.added().is_near(60.0 + 50.0 * F64(off - on) / 1000.0, 1e-10)
+}
+
+test "a film that lasts a nanosecond, late in a long run, acts for that nanosecond" {
+  lead = "material L lead conductivity 1e12 density 1e12 specific-heat 1e12"
+  fan = "face back air 120 film 1e-12 then 1e12 at 9e8 then 1e-12 at 900000000.000000001"
+  (_, ledger) = finish(each(Method.all), "{lead}; {fan}; step 1e9; until 1e9", "L")
+  expect ledger.added().is_near(0.1 + 1e5 / 1.5, 1e-9)
+}
