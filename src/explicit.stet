@@ -2,7 +2,7 @@
 import ./faint
 import ./grid { Cell }
 import ./nanos { Interval, Nanos }
-import ./network { Network, Node, are_in_order }
+import ./network { Network, Node, are_in_order, earlier_films_leave_no_trace }
 import ./plate { Plate }
 
 // The longest explicit step that a cell can take. In a longer one it would give away more heat than
@@ -53,12 +53,38 @@ pub fn refusal_until(
   step: Interval,
   until: Interval,
 ) -> StepBound? {
+  proved require identical(network, network.at(plate, 0))
+
+  claim every time in 0..until {
+    if refusal(network.at(plate, time), step) is some(bound) {
+      result is some(named) and named.longest <= bound.longest
+    }
+  }
+
+  claim if result is some(named) {
+    any time in 0..until { refusal(network.at(plate, time), step) == named }
+  }
+
   var tightest = refusal(network, step), time = plate.steady_until(0, until)
   if time == until { return tightest }  // This saves copying the network.
 
   var later = copy network
+  spec var since: Nanos = 0
   while time < until {
-    later = later.with_films(plate, plate.films_at(time))
+    invariant time <= until and identical(later, network.at(plate, since))
+    invariant every earlier in 0..time {
+      if refusal(network.at(plate, earlier), step) is some(bound) {
+        tightest is some(named) and named.longest <= bound.longest
+      }
+    }
+
+    invariant if tightest is some(named) {
+      any earlier in 0..time { refusal(network.at(plate, earlier), step) == named }
+    }
+
+    proof earlier_films_leave_no_trace(network, plate, since, time)
+    spec since = time
+    later.set_films(plate, time)
     tightest = tighter(tightest, refusal(later, step))
     time = plate.steady_until(time, until)
   }

@@ -20,10 +20,29 @@ pub fn Films.add(edit self, change: Change) -> Bool {
 }
 
 pub fn Films.at(self, time: Nanos) -> Positive {
+  // The first film holds until the first change, and each later one until the next.
+  claim if @changes.all(change => time < change.time) { result == @first }
+  claim every at, change in @changes {
+    if change.time <= time and (at + 1 == @changes.size or time < @changes[at + 1].time) {
+      result == change.film
+    }
+  }
+
   @changes[..@count_until(time)].last()?.film else @first
 }
 
-pub fn Films.next_change(self, time: Nanos) -> Interval? { @changes.get(@count_until(time))?.time }
+pub spec fn Films.changes_at(self, time: Int) -> Bool {
+  any change in @changes { change.time == time }
+}
+
+pub fn Films.next_change(self, time: Nanos) -> Interval? {
+  claim if result is some(next) { time < next and @changes_at(next) }
+  claim every change in @changes {
+    if time < change.time { result is some(next) and next <= change.time }
+  }
+
+  @changes.get(@count_until(time))?.time
+}
 
 fn Films.count_until(self, time: Nanos) -> Size {
   @changes.partition_point(change => change.time <= time)

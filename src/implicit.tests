@@ -24,9 +24,10 @@ test "a step's answer doesn't depend on the films of the steps before it" (
     "AHB BAA",
   )
   heating = [0.0, 5.0, 0.0, 0.0, 0.0, 0.0]
-  var stepper = Stepper.new(plate, Network.of(plate)), rises = List.filled(6, 0.0)
+  var network = Network.of(plate)
+  var stepper = Stepper.new(plate, network), rises = List.filled(6, 0.0)
   for (second, is_short) in steps {
-    network = Network.of(plate).with_films(plate, plate.films_at(Int(second % 4) * 1_000_000_000))
+    network.set_films(plate, Int(second % 4) * 1_000_000_000)
     seconds = if is_short { 0.1 } else { 0.3 }
     var fresh = Stepper.new(plate, network), expected = copy rises
     expected_flows = fresh.advance(network, edit expected, heating, seconds)

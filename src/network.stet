@@ -4,6 +4,7 @@
 // A run keeps each temperature as its rise above the starting one. That way a plate at rest stays
 // exactly at rest, and a little heat isn't rounded away in a warm plate.
 import ./grid { Cell, Side }
+import ./nanos { Nanos }
 import ./plate { BoundaryId, Plate, Positive, Surface, ZoneId, surfaces }
 
 // A solid cell. Its capacity is in J/K.
@@ -111,6 +112,9 @@ pub fn Network.of(plate: Plate) -> Network {
   // Each contact belongs to the boundary that covers its surface, and has that one's temperature.
   claim every contact in result.contacts { follows_boundary(plate, contact) }
 
+  // Its contacts already conduct through the first films.
+  claim identical(result, result.at(plate, 0))
+
   // Every link conducts, from hot to cold.
   claim every link in result.links { link.conductance > 0.0 }
 
@@ -123,13 +127,39 @@ pub fn Network.of(plate: Plate) -> Network {
   }
 }
 
-pub fn Network.with_films(take self, plate: Plate, take films: List<Positive?>) -> Network {
-  for edit contact in @contacts {
-    contact.conductance = conductance(plate, contact.cell, contact.surface, films[contact.boundary])
-  }
+// Each contact conducts through its own boundary's film at that time, and nothing else differs.
+pub spec fn Network.at(self, plate: Plate, time: Nanos) -> Network {
+  @with_films(plate, plate.films_at(time))
+}
 
-  @films = films
-  self
+spec fn Network.with_films(self, plate: Plate, films: List<Positive?>) -> Network {
+  Network { ..self, contacts: @contacts.map(contact => contact.with_film(plate, films)), films }
+}
+
+// The early returns are for contacts that aren't this plate's.
+spec fn Contact.with_film(self, plate: Plate, films: [Positive?]) -> Contact {
+  some(:solid(zone)) = plate.cells.get(@cell) else return self
+  if zone >= plate.zones.size or @boundary >= films.size { return self }
+  Contact { ..self, conductance: conductance(plate, @cell, @surface, films[@boundary]) }
+}
+
+pub proof fn earlier_films_leave_no_trace(
+  network: Network,
+  plate: Plate,
+  earlier: Nanos,
+  time: Nanos,
+) {
+  claim identical(network.at(plate, earlier).at(plate, time), network.at(plate, time))
+}
+
+pub fn Network.set_films(edit self, plate: Plate, time: Nanos) {
+  claim identical(self, (old self).at(plate, time))
+
+  @films = plate.films_at(time)
+  for edit contact in @contacts {
+    contact.conductance =
+      conductance(plate, contact.cell, contact.surface, @films[contact.boundary])
+  }
 }
 
 fn nodes_of(plate: Plate) -> List<Node> {
@@ -196,6 +226,10 @@ fn contacts_of(plate: Plate) -> List<Contact> {
     }
   }
 
+  claim every contact in result {
+    identical(contact, contact.with_film(plate, plate.films_at(0)))
+  }
+
   has_only_edges = plate.boundaries.all(boundary => boundary.places.all(place => place is :edge(_)))
   var contacts = List<Contact>()
   for cell in 0..plate.cells.size {
@@ -221,6 +255,10 @@ fn contact_at(plate: Plate, cell: Cell, surface: Surface) -> Contact? {
   claim (result is not none) == is_exposed(plate, cell, surface)
   claim if result is some(contact) {
     contact.cell == cell and contact.surface == surface and follows_boundary(plate, contact)
+  }
+
+  claim if result is some(contact) {
+    identical(contact, contact.with_film(plate, plate.films_at(0)))
   }
 
   boundary = try plate.boundary_at(cell, surface)

@@ -71,5 +71,7 @@ test "a network with later films is the one that a plate would have if it began 
     "AB.",
   )
   later = unit_plate("{others}; face back air 5 film 6 in B; rim . air 9 film 3", "AB.")
-  expect Network.of(plate).with_films(plate, plate.films_at(1_000_000_000)) == Network.of(later)
+  var network = Network.of(plate)
+  network.set_films(plate, 1_000_000_000)
+  expect network == Network.of(later)
 }

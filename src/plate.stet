@@ -175,11 +175,39 @@ pub fn Plate.boundaries_in_use(self) -> List<Bool> {
 
 // Each boundary's film at that time. Only air has one.
 pub fn Plate.films_at(self, time: Nanos) -> List<Positive?> {
+  claim result.size == @boundaries.size
+  claim every id, boundary in @boundaries {
+    if boundary.condition is :air(_, films) {
+      result[id] == films.at(time)
+    } else {
+      result[id] is none
+    }
+  }
+
   @boundaries.map(boundary => boundary.condition.film_at(time))
+}
+
+pub spec fn Plate.changes_film_at(self, time: Int) -> Bool {
+  any boundary in @boundaries {
+    boundary.condition is :air(_, films) and films.changes_at(time)
+  }
+}
+
+// No film changes after `start` and before `end`, even to the same value.
+pub spec fn Plate.is_steady(self, start: Nanos, end: Nanos) -> Bool {
+  every time in start + 1..end {
+    not @changes_film_at(time) and identical(@films_at(time), @films_at(start))
+  }
 }
 
 // When a film next changes, or `until` if none does before then.
 pub fn Plate.steady_until(self, now: Nanos, until: Nanos) -> Nanos {
+  require now < until
+
+  claim now < result <= until
+  claim result == until or @changes_film_at(result)
+  claim @is_steady(now, result)
+
   var end = until
   for boundary in @boundaries {
     :air(_, films) = boundary.condition else continue

@@ -5,7 +5,7 @@ import ./frame { Frame, Step }
 import ./grid { Cell }
 import ./implicit
 import ./ledger { Ledger }
-import ./nanos { Nanos }
+import ./nanos { Interval, Nanos }
 import ./network { Contact, Network, are_in_order }
 import ./plate { ZoneId }
 import ./timetable { Switch }
@@ -17,7 +17,7 @@ type Stepper = explicit | implicit(implicit.Stepper)
 pub type Simulation {
   pub readonly design: read Design,
   network: Network,
-  steady_until: Nanos,  // when the network's films change, or else the run ends
+  steady_until: Interval,  // when the network's films change, or else the run ends
   stepper: Stepper,
   pub readonly latest: Step,  // At first, this begins and ends at time 0.
   powers: List<F64>,          // watts, by zone
@@ -39,10 +39,16 @@ pub type Simulation {
       if stepper.solves_for(cell) { @design.plate.is_solid(cell) }
     }
   }
-  // A run keeps the design and the network that it began with.
+  // A run keeps the design that it began with, and only the films of its network change.
   claim every method {
-    identical(@design, old @design) and identical(@network, old @network)
+    identical(@design, old @design)
+      and identical(@network.at(@design.plate, 0), (old @network).at(@design.plate, 0))
   }
+  // The network has the films that act until `steady_until`.
+  claim identical(@network, @network.at(@design.plate, @steady_until - 1))
+  claim @latest.after.time <= @steady_until <= @design.until
+  claim @design.plate.is_steady(@latest.after.time, @steady_until)
+  claim @steady_until == @design.until or @design.plate.changes_film_at(@steady_until)
 
 // The heaters are as the timetable had them during the latest step.
 pub spec fn Simulation.follows_timetable(self) -> Bool {
@@ -101,10 +107,16 @@ pub fn Simulation.step(edit self) {
   proved require @follows_timetable()
 
   claim identical(@latest.before, old @latest.after)
-  claim @now() == @design.timetable.step_end((old self).now(), @design.step, @design.until)
+  claim @now() == @design.timetable.step_end((old self).now(), @design.step, @steady_until)
   claim if @design.method is :explicit {
     seconds = nanos.seconds(@latest.length())
     explicit.is_step(@network, @latest.before.rises, @latest.after.rises, @heating, seconds)
+  }
+
+  // No step goes past a change, and it uses the films that are given for each moment in it.
+  claim @design.plate.is_steady(@latest.before.time, @now())
+  claim every time in @latest.before.time..@now() {
+    identical(@network, @network.at(@design.plate, time))
   }
 
   // The ledger gets each heater's power for the whole step.
@@ -129,9 +141,9 @@ pub fn Simulation.step(edit self) {
 }
 
 fn Simulation.change_films(edit self) {
-  plate = @design.plate
-  @network = @network.with_films(plate, plate.films_at(@now()))
-  @steady_until = plate.steady_until(@now(), @design.until)
+  now = @now()
+  @network.set_films(@design.plate, now)
+  @steady_until = @design.plate.steady_until(now, @design.until)
 }
 
 fn Simulation.switch_heaters(edit self) {
