@@ -49,6 +49,13 @@ pub type Simulation {
   claim @latest.after.time <= @steady_until <= @design.until
   claim @design.plate.is_steady(@latest.after.time, @steady_until)
   claim @steady_until == @design.until or @design.plate.changes_film_at(@steady_until)
+  claim if @design.method is :explicit {
+    every time in 0..@design.until {
+      if explicit.refusal(@network.at(@design.plate, time), @design.step) returns bound {
+        bound is none
+      }
+    }
+  }
 
 // The heaters are as the timetable had them during the latest step.
 pub spec fn Simulation.follows_timetable(self) -> Bool {
@@ -118,6 +125,9 @@ pub fn Simulation.step(edit self) {
   claim every time in @latest.before.time..@now() {
     identical(@network, @network.at(@design.plate, time))
   }
+
+  // Whatever the films have become, an explicit step is never too long for a cell.
+  claim if @design.method is :explicit { explicit.refusal(@network, @design.step) is none }
 
   // The ledger gets each heater's power for the whole step.
   claim @follows_timetable()
