@@ -50,7 +50,7 @@ and also have a space or tab after it. Any other `#` there is refused, unless it
 | `cutout LETTER` | A hole. It has no temperature, and passes no heat between cells. |
 | `edge SIDE insulated` | The default. The sides are `left`, `right`, `top` and `bottom`. |
 | `edge SIDE held TEMPERATURE` | That side's outer surface stays at the temperature. |
-| `edge SIDE air TEMPERATURE film H` | Air cools that side, with a film coefficient in W/(m² K). |
+| `edge SIDE air TEMPERATURE film H [then H at SECONDS]...` | Air cools that side, with a film coefficient in W/(m² K). Each `then` changes it from that time on. |
 | `face FACE CONDITION [in LETTERS]` | The `front` or `back` face of the cells drawn with those letters. Without letters, it's for all the rest. |
 | `rim CUTOUT-LETTER CONDITION` | Each side that a solid cell shares with a cutout of that letter. |
 | `power HEATER-LETTER WATTS at SECONDS` | The heater's total power from then on: 0, or from 1e-12 to 1e12. It's off at first. |
@@ -61,9 +61,10 @@ and also have a space or tab after it. Any other `#` there is refused, unless it
 | `sample every SECONDS` | How often probes are read. By default, a tenth of the run. |
 | `heatmap at SECONDS` | Draws the plate at that time. With none, it's drawn at the end. |
 
-A CONDITION is `insulated`, which is the default, `held TEMPERATURE` or `air TEMPERATURE film H`, as
-for an edge. A held or cooled statement that covers no solid cell is refused, such as an edge whose
-side of the map has only cutouts. So is an edge, a face, a face's letter or a rim that's given twice.
+A CONDITION is `insulated`, which is the default, `held TEMPERATURE` or `air TEMPERATURE film H` with any
+`then`s, as for an edge. A held or cooled statement that covers no solid cell is refused, such as an
+edge whose side of the map has only cutouts. So is an edge, a face, a face's letter or a rim that's
+given twice.
 
 The implicit method takes a step of any length, but either method's error grows with the step.
 Halve the step to see whether an answer has settled.
@@ -86,6 +87,31 @@ that's drawn with `o`, add `cutout o` and `rim o air 15 film 3000`. An outline t
 is cooled by the rim of the cutouts around it, and by `edge` where it meets the map's sides.
 
 Radiation isn't modeled.
+
+## A fan that fails, or starts late
+
+examples/fan.plate is an aluminum plate of the same size with a 20 W chip. Its fan fails after ten
+minutes, and leaves still air:
+
+    face front air 25 film 60 then 10 at 600
+    face back air 25 film 10
+    limit junction 85 in H
+
+The chip has settled at 68 C by then, and has about 65 s left:
+
+    Limit junction (85 C): first crossed at 664.95 s in r3c3 (chip)
+
+A fan that starts late is `film 10 then 60 at 120`. That's soon enough for this chip, but 180 isn't.
+
+`then FILM at SECONDS` can follow the film of an edge, a face or a rim any number of times, and a
+face's `in LETTERS` comes last. Each time has to be more than 0, and later than the one before it. The
+air's temperature stays the same, and the statement's ledger lines total the whole run.
+
+- A change cuts a step short, even if the film is the same. One at or after the end has no effect.
+- An explicit step has to suit the films at every time of the run, so a strong fan can have it
+  refused, however late or briefly it runs.
+- For the implicit method, a length of step with other films counts as a new length. The four that it
+  remembers are enough for one fan that starts and stops in a regular cycle.
 
 ## Reading the results
 
@@ -110,7 +136,9 @@ read, and stop at the values that the report is written from. They're numbered a
 
 1. **Steps that are too long.**
    - Proved: a run is refused exactly when it's explicit and its step is over some solid cell's
-     bound, and the cell named has the smallest bound. No run takes a longer step than it was given.
+     bound, for the films at some time before the end. The cell named has the smallest bound of any at
+     those times. No run takes a longer step than it was given, or an explicit one that's too long for
+     the films that it uses.
    - Only tested: the bound's formula.
 2. **Heat between neighbors.**
    - Proved: each pair of solid neighbors has exactly one link, whose conductance is positive, and no
@@ -161,6 +189,12 @@ read, and stop at the values that the report is written from. They're numbered a
       adds each contact's heat once, to that statement's added or lost total and to no other.
     - Only tested: the heat that an implicit step reports for each contact, that each step is counted
       once, and that those totals start at zero and are the ones printed.
+11. **Films.**
+    - Proved: no step goes past a film's change. In each step, each contact's conductance is worked out
+      from the film that its statement gives for every moment of that step. Nothing else about the
+      plate changes.
+    - Only tested: the formula for that conductance, and that the implicit method never reuses work
+      that it did for other films.
 
 Two things are proved of reading a design: each held or cooled edge, face or rim that's accepted
 covers a solid cell, and no face, face's letter or rim is accepted twice. That no edge is, which rule 9
@@ -168,8 +202,9 @@ also needs, is checked whenever a plate is read.
 
 Also only tested: the rest of reading designs, which includes finding a limit's cells, and probes,
 heat maps and all that's printed. Temperatures are compared with textbook solutions. Random plates,
-with faces, rims, limits and two heaters, are compared with an independent model on their refusals,
-crossings, peaks, regions, printed lists, probes, heat maps' temperatures and each line of the ledger.
+with faces, rims, fans, limits and two heaters, are compared with an independent model on their
+refusals, crossings, peaks, regions, printed lists, probes, heat maps' temperatures and each line of
+the ledger.
 
 The ledger's entries are counted separately, and its last line shows what rounding has left over.
 That's tested to be under a billionth of the total, in short runs of small plates over the whole
