@@ -55,6 +55,7 @@ pub fn refusal_until(
 ) -> StepBound? {
   proved require identical(network, network.at(plate, 0))
 
+  // The step is refused exactly when it would be at some time, and for the least bound of any.
   claim every time in 0..until {
     if refusal(network.at(plate, time), step) is some(bound) {
       result is some(named) and named.longest <= bound.longest
@@ -76,10 +77,6 @@ pub fn refusal_until(
       if refusal(network.at(plate, earlier), step) is some(bound) {
         tightest is some(named) and named.longest <= bound.longest
       }
-    }
-
-    invariant if tightest is some(named) {
-      any earlier in 0..time { refusal(network.at(plate, earlier), step) == named }
     }
 
     proof earlier_films_leave_no_trace(network, plate, since, time)

@@ -204,6 +204,7 @@ fn Simulation.count_energy(edit self, contact_flows: [F64], seconds: F64) {
 
   for zone, watts in @powers { @from_heaters[zone] += watts * seconds }
   for at, contact in @network.contacts {
+    // The totals have the heat of the contacts so far.
     invariant every id in 0..@from_outside.size {
       done = @network.contacts[..at]
       identical(@totals(id), plus_heat((old self).totals(id), id, done, contact_flows, seconds))
