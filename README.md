@@ -134,20 +134,29 @@ one, `Overheated at any time:`, has all the cells that ever were.
 The proofs are about calls that return. Those of the rules below start from a design that has been
 read, and stop at the values that the report is written from. They're numbered as in NOTES.md.
 
+They're about the temperatures that a run works out, and not how close those are to a real part's. A
+step that's too coarse can still give a false "never crossed".
+
+Below, a *link* carries heat between two cells, and a *contact* between a cell's surface and the
+outside. Several rules rest on these, which are only tested:
+
+- The formulas for conductances and heat capacities, and turning a step's length into seconds.
+- The temperatures and the heat that an implicit step works out. That includes its using each link and
+  contact once, with that step's films.
+
 1. **Steps that are too long.**
-   - Proved: a run is refused exactly when it's explicit and its step is over some solid cell's
-     bound, for the films at some time before the end. The cell named has the smallest bound of any at
-     those times. No run takes a longer step than it was given, or an explicit one that's too long for
-     the films that it uses.
-   - Only tested: the bound's formula.
+   - Proved: a run is refused exactly when it's explicit and its step is longer than some solid cell
+     allows, with the films at some time before the end. The cell named is one that allows least. No run
+     takes a longer step than it was given, or an explicit one that's too long for the films that it
+     uses.
+   - Only tested: the formula for the longest step that a cell allows.
 2. **Heat between neighbors.**
    - Proved: each pair of solid neighbors has exactly one link, whose conductance is positive, and no
      other cells are linked. Each solid cell has one heat capacity, and one contact for each of its held
      or cooled surfaces. Every explicit step crosses each link and contact once, takes from one
      cell the same watts that it gives to the other, and warms each cell by its total, except
      that a rise under 1e-150 degrees counts as none.
-   - Only tested: the formulas for conductances and capacities, the implicit method's temperatures,
-     and that the ledger balances.
+   - Only tested: that the ledger balances.
 3. **Cutouts.**
    - Proved: no cutout has a heat capacity, a link or a contact. After any number of
      steps of either method, none has a temperature or any of a heater's power.
@@ -162,16 +171,16 @@ read, and stop at the values that the report is written from. They're numbered a
      the first such step. Its cell ends that step over the limit, and no other such cell got there
      sooner. Its moment is inside the step, before and after it's rounded for printing. No cell of
      the limit is hotter than the peak at any of those times.
-     The part of the step at which a cell meets the limit is right within rounding, if the cell warms
-     by at least a billionth of a degree.
-   - Only tested: turning that part into a time, how ties are settled, and that the peak was reached
+     How far through the step a cell meets the limit is right within rounding, taking it to warm
+     steadily, if it warms by at least a billionth of a degree.
+   - Only tested: turning that into a time, how ties are settled, and that the peak was reached
      when and where it says. It's also only tested that solid cells' temperatures stay finite, and one
      that isn't a number would never count as over.
 6. **Heaters.**
    - Proved: no step goes past a heater's switch. Each step adds to a heater's running total the
      timetable's power times the step's length.
-   - Only tested: that the total starts at zero and is the one in the ledger, turning a step's length
-     into seconds, and that the heater's cells get that power, in equal shares.
+   - Only tested: that the total starts at zero and is the one in the ledger, and that the heater's
+     cells get that power, in equal shares.
 7. **No hot spot is left out.**
    - Proved: each of a limit's cells that was over it at time 0, or after any step, is in at least one
      of the lists that are chosen for its report.
@@ -183,28 +192,25 @@ read, and stop at the values that the report is written from. They're numbered a
    - Proved: at most one statement covers each side and face of a solid cell, and none covers a side
      between two solid cells. A surface has exactly one contact if its statement is held or cooled, at
      that statement's temperature, and otherwise has none.
-   - Only tested: that the implicit method crosses each contact once.
 10. **Each statement's own lines.**
     - Proved: each contact belongs to the statement that covers its surface. Counting a step's energy
       adds each contact's heat once, to that statement's added or lost total and to no other.
-    - Only tested: the heat that an implicit step reports for each contact, that each step is counted
-      once, and that those totals start at zero and are the ones printed.
+    - Only tested: that each step is counted once, with the heat that its cells really exchanged, and
+      that those totals start at zero and are the ones printed.
 11. **Films.**
     - Proved: no step goes past a film's change. In each step, each contact's conductance is worked out
-      from the film that its statement gives for every moment of that step. Nothing else about the
-      plate changes.
-    - Only tested: the formula for that conductance, and that the implicit method never reuses work
-      that it did for other films.
+      from the film that its statement gives for every moment of that step. An explicit step uses those
+      conductances. Nothing else about the plate changes.
 
 Two things are proved of reading a design: each held or cooled edge, face or rim that's accepted
-covers a solid cell, and no face, face's letter or rim is accepted twice. That no edge is, which rule 9
-also needs, is checked whenever a plate is read.
+covers a solid cell, and no two statements are accepted for the same face, face's letter or rim.
+Refusing a second statement for an edge is only tested.
 
-Also only tested: the rest of reading designs, which includes finding a limit's cells, and probes,
-heat maps and all that's printed. Temperatures are compared with textbook solutions. Random plates,
-with faces, rims, fans, limits and two heaters, are compared with an independent model on their
-refusals, crossings, peaks, regions, printed lists, probes, heat maps' temperatures and each line of
-the ledger.
+Also only tested: the rest of reading designs, such as finding a limit's cells and leaving out no
+statement or `then`. So are probes, heat maps and all that's printed. Temperatures are compared with
+textbook solutions. Random plates, with faces, rims, fans, limits and two heaters, are compared with an
+independent model on their refusals, crossings, peaks, regions, printed lists, probes, heat maps'
+temperatures and each line of the ledger.
 
 The ledger's entries are counted separately, and its last line shows what rounding has left over.
 That's tested to be under a billionth of the total, in short runs of small plates over the whole
