@@ -945,3 +945,40 @@ test "a 'then' that's out of order, at time 0 or after 'held' is refused" with s
     expect run_command("-", input: input) == refused("line 7: {message}")
   })
 }
+
+// This is examples/fan.plate with one pulse. The chip really passes 85 C at 6.3 s.
+test "a pulse that halving the step doesn't divide is warned of" with scenarios {
+  input = """
+    cell 0.02
+    thickness 0.002
+    start 25
+    material a aluminum conductivity 205 density 2700 specific-heat 900
+    heater H chip of a
+    face front air 25 film 60 then 10 at 600
+    face back air 25 film 10
+    power H 75 at 0
+    power H 0 at 10
+    method implicit
+    step 0.1
+    until 1200
+    limit junction 85 in H
+    map
+    aaaaa
+    aaaaa
+    aaHaa
+    aaaaa
+    aaaaa
+    """
+  coarse = """
+     implicit steps
+    Warning: 0 s to 10 s was a single step, so a peak may be missed. Try a step well under 10 s.
+
+    Limit junction (85 C): never crossed
+      Peak of 83.91 C at 10 s
+    """
+  with_tool(() => {
+    expect run_command("- --step {each(60, 30, 15)}", input: input).stdout.contains(coarse)
+    expect run_command("-", input: input).stdout
+      .contains(" implicit steps\n\nLimit junction (85 C): first crossed at 6.333 s")
+  })
+}
