@@ -9,6 +9,7 @@ import ./ledger { Ledger }
 import ./limit_report
 import ./limits { Watch }
 import ./regions
+import ./report
 import ./samples { has_only_cutouts }
 import ./study { Sample, Study }
 
@@ -507,6 +508,49 @@ fn check_run(sketch: Sketch, is_explicit: Bool) {
   ledger = study.ledger
   check_ledger(ledger, sketch.ledger(history, is_explicit))
   expect ledger.imbalance().abs() <= 1e-12 * (ledger.added() + ledger.lost() + 1.0)
+}
+
+// The warning that a run owes its reader, found from the steps that the model took.
+fn Sketch.warning(self, history: [Snapshot]) -> Text? {
+  var from = 0, to = 0
+  for at in 1..history.size {
+    (before, after) = (history[at - 1].time, history[at].time)
+    is_whole = (before == 0 or @has_event(before)) and (after == @until or @has_event(after))
+    if is_whole and after - before > to - from { (from, to) = (before, after) }
+  }
+
+  if to == 0 { return none }
+  "Warning: {F64(from) / 10.0} s to {F64(to) / 10.0} s was a single step, so a peak may be missed. "
+    + "Try a step well under {F64(to - from) / 10.0} s."
+}
+
+// Steps of up to 1.5 s are long enough for the first stretch, the last or the whole run.
+test "an implicit run warns just when it takes a whole stretch in one step" (seed: u32) {
+  drawn = random_sketch(seed)
+  steady = Sketch { ..drawn, step: drawn.step * each(1, 3) }
+  sketch = if each(false, true) { steady.with_fans(seed) } else { steady }
+  design = Design.read(sketch.text("implicit"))
+  printed = report.of(design, Study.run(design))
+  expected = sketch.warning(sketch.run("implicit"))
+  expect printed.lines()[1] == (expected else "")
+  expect printed.count("Warning") == if expected is none { 0 } else { 1 }
+}
+
+test "an explicit run never warns" (seed: u32) {
+  design = Design.read(random_sketch(seed).with_fans(seed).text("explicit"))
+  study = Study.run(design) catch _ { return }
+  expect not report.of(design, study).contains("Warning")
+}
+
+test "if halving an implicit step changes no step, so that the answer looks settled, it warns" (
+  seed: u32,
+) {
+  drawn = random_sketch(seed).with_fans(seed)
+  design = Design.read(Sketch { ..drawn, step: drawn.step * each(1, 8) }.text("implicit"))
+  study = Study.run(design)
+  if Study.run(Design { ..design, step: design.step / 2 }).steps == study.steps {
+    expect report.of(design, study).contains("Warning")
+  }
 }
 
 test "a design is refused just when a held or cooled face or rim covers no cell" (seed: u32) {
