@@ -17,6 +17,7 @@ None.
    exchanges none.
 10. Heat through faces and rims is on its own statement's lines, and the ledger still balances.
 11. Each film acts for exactly the time that it's given, however the steps fall.
+12. An implicit run warns exactly when it takes a whole stretch in one step.
 
 ## Other rules
 - A cell allows an explicit step of up to its heat capacity over the sum of its conductances: to its

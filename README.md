@@ -66,8 +66,24 @@ A CONDITION is `insulated`, which is the default, `held TEMPERATURE` or `air TEM
 edge whose side of the map has only cutouts. So is an edge, a face, a face's letter or a rim that's
 given twice.
 
+## Choosing a step
+
 The implicit method takes a step of any length, but either method's error grows with the step.
-Halve the step to see whether an answer has settled.
+
+Heaters' switches and films' changes before the end, even to the same value, divide a run into
+*stretches*, and a step is cut short where its stretch ends. So halving the step may leave a short
+pulse as one step, and give the same wrong answer. If an implicit run takes a whole stretch in one
+step, it says so under the report's first line:
+
+    Warning: 0 s to 10 s was a single step, so a peak may be missed. Try a step well under 10 s.
+
+That names the longest such stretch, and of equals the earliest, so a shorter step may bring a warning
+of another. The short last step of a longer stretch doesn't count. The exit code is still 0, and
+explicit runs never warn.
+
+Start with a step well under the shortest stretch, and then halve it until the answer settles. **A run
+with no warning can still be too coarse.** Give examples/fan.plate 75 W for its first 10 s alone, and
+a step of 9.9 says "never crossed" with no warning, where one of 0.1 crosses 85 C at 6.3 s.
 
 A switch cuts a step short, and each new length of step costs the implicit method as much as tens of
 steps on a large plate. It remembers the last four lengths, so a regular cycle runs at full speed.

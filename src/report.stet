@@ -9,10 +9,12 @@ import ./ledger { Ledger }
 import ./limit_report
 import ./nanos
 import ./plate { Plate }
+import ./stretch { Stretch }
 import ./study { Sample, Study }
 
 pub fn of(design: Design, study: Study) -> Text {
   var sections: List<Text> = [heading(design, study.steps)]
+  if study.single_step is some(stretch) { sections[0].add(warning(stretch)) }
   for watch in study.watches { sections.push(limit_report.of(design.plate, watch)) }
   if not design.probes.is_empty() { sections.push(probe_section(design, study.samples)) }
   for frame in study.frames { sections.push(heat_map.draw(design.plate, frame)) }
@@ -38,6 +40,11 @@ fn heading(design: Design, steps: Int) -> Text {
   columns = design.plate.grid.columns.with_noun("column", "columns")
   count = steps.with_noun("{design.method.name} step", "{design.method.name} steps")
   "A plate of {rows} and {columns}, run for {nanos.text(design.until)} s in {count}\n"
+}
+
+fn warning(stretch: Stretch) -> Text {
+  "Warning: {nanos.text(stretch.start)} s to {nanos.text(stretch.end)} s was a single step, "
+    + "so a peak may be missed. Try a step well under {nanos.text(stretch.length())} s.\n"
 }
 
 fn probe_section(design: Design, samples: [Sample]) -> Text {

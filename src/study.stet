@@ -7,12 +7,14 @@ import ./limits { Limit, Watch }
 import ./nanos { Nanos }
 import ./network { Network }
 import ./simulation { Simulation }
+import ./stretch { Stretch }
 
 // What each of the design's probes read at one time.
 pub data Sample { time: Nanos, temperatures: List<F64> }
 
 pub data Study {
   steps: Int,
+  single_step: Stretch?,  // the stretch to warn of
   samples: List<Sample>,
   frames: List<Frame>,
   watches: List<Watch>,
@@ -69,6 +71,7 @@ pub fn Study.run(design: Design) -> Study {
 
   Study {
     steps,
+    single_step: stretch.to_warn_of(design),
     samples,
     frames,
     watches,
