@@ -102,6 +102,23 @@ To put a heat sink under the chip, add `face back air 25 film 2000 in H`. To run
 that's drawn with `o`, add `cutout o` and `rim o air 15 film 3000`. An outline that isn't a rectangle
 is cooled by the rim of the cutouts around it, and by `edge` where it meets the map's sides.
 
+**A round or slanting rim counts too much area, however small the cells are,** so it cools too well,
+and can give a false "never crossed". The map draws it as a staircase, and every side of that
+staircase counts. To correct it, multiply its film, and that of each `then`, by the rim's true length
+over the staircase's length:
+
+| Rim | Multiply the film by |
+|-|-|
+| A circle, drawn as wide and as tall as it really is | pi / 4, or 0.785 |
+| A straight line at 45 degrees | 0.707 |
+| A straight line that goes X across and Y down | sqrt(X² + Y²) / (X + Y) |
+
+Rims that need different factors need different cutout letters. A held rim has no film to correct.
+
+For example, heat that aluminum plate evenly with 10 W, and cool it only by a 10 mm round hole in its
+center. With `rim o air 15 film 3000`, cells of 1 mm and 0.5 mm both peak at 64.7 C. The right line is
+`rim o air 15 film 2356`, which gives 76 C.
+
 Radiation isn't modeled.
 
 ## A fan that fails, or starts late

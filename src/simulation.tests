@@ -1,3 +1,4 @@
+import math { pi }
 import ./design { Method }
 import ./samples { is_subnormal, unit_text }
 
@@ -41,6 +42,31 @@ test "a fin with air on its faces settles as the textbook says" {
     expected = 20.0 + 100.0 * ((19.5 - F64(cell)) / 10.0).cosh() / 2.0.cosh()
     expect frame.temperature(cell).is_near(expected, 0.15)
   }
+}
+
+// README.md says to multiply such a rim's film by its true length over its staircase's. The plate
+// conducts so well that it settles where a film of 1 over the true area carries its 100 W away.
+test "a round or slanting rim cools as the textbook says, once its film is corrected" {
+  (radius, is_round) = (each(3, 10, 20), each(true, false))
+  size = 2 * radius + 3
+  letters = List.filled_by(size * size, cell => {
+    (down, across) = ((cell / size - size / 2).abs(), (cell % size - size / 2).abs())
+    is_hole = if is_round {
+      down * down + across * across <= radius * (radius + 1)
+    } else {
+      down + across <= radius
+    }
+
+    if is_hole { "." } else { "J" }
+  })
+
+  rows = letters.chunks(size).map(row => row.join(""))
+  width = F64(2 * radius + 1)
+  (factor, area) = if is_round { (0.785, pi * width) } else { (0.707, 8.0.sqrt() * width) }
+  plate = "material F foil conductivity 1e6 density 1 specific-heat 1; heater J all of F"
+  run = "rim . air 20 film {factor}; power J 100 at 0; step 1e9; until 1e9"
+  (frame, _) = finish(:implicit, "{plate}; {run}", rows.join(" "))
+  expect frame.temperature(0).is_near(20.0 + 100.0 / area, 0.005)
 }
 
 test "a bar whose end is suddenly held hot follows the error function" {
