@@ -1,3 +1,4 @@
+import random
 import ./samples { unit_plate }
 
 // There are twice as many lengths as are kept.
@@ -34,5 +35,29 @@ test "a step's answer doesn't depend on the films of the steps before it" (
     flows = stepper.advance(network, edit rises, heating, seconds)
     expect rises == expected and flows == expected_flows
     expect stepper.factorings.size <= factorings_kept
+  }
+}
+
+// Each stretch has whole steps, a shorter last one or both, and may have films of its own.
+test "a cycle of up to eight stretches needs no factoring after its first round" (seed: u32) {
+  var rng = random.new(seed)
+  thens = List.filled_by(7, at => "then {at + 2} at {at + 1}e-9").join(" ")
+  plate = unit_plate("edge left air 90 film 1 {thens}", "AHB BAA")
+  stretches = List.filled_by(each(1..=8), at => {
+    (1 + rng.below(30), if rng.chance(0.8) { at } else { 0 })
+  })
+
+  var network = Network.of(plate)
+  var stepper = Stepper.new(plate, network), rises = List.filled(6, 0.0)
+  for round in 0..3 {
+    for (length, film_time) in stretches {
+      network.set_films(plate, film_time)
+      for done in 0..length by 10 {
+        seconds = F64(min(10, length - done))
+        expect round == 0
+          or stepper.factorings.any(kept => kept.seconds == seconds and kept.films == network.films)
+        _ = stepper.advance(network, edit rises, [0.0; 6], seconds)
+      }
+    }
   }
 }

@@ -52,3 +52,10 @@ check 'a fan and a pulsed heater' 0.25 \
   "$(fan '60 at S.1' '10 at S.8'; each_second 'power H 10 at S' 'power H 0 at S.5')"
 check 'a fan with five speeds' 0.2 \
   "$(fan '20 at S.1' '30 at S.3' '40 at S.5' '50 at S.7' '10 at S.9'; echo 'power H 10 at 0')"
+
+# No cycle of eight is harder: each stretch has its own film, a whole step and a shorter one.
+check 'a fan with eight speeds' 0.1 "$(
+  fan '20 at S.11' '30 at S.23' '40 at S.36' '50 at S.5' '60 at S.61' '70 at S.73' '80 at S.86' \
+    '10 at S.99'
+  echo 'power H 10 at 0'
+)"
