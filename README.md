@@ -85,9 +85,20 @@ Start with a step well under the shortest stretch, and then halve it until the a
 with no warning can still be too coarse.** Give examples/fan.plate 75 W for its first 10 s alone, and
 a step of 9.9 says "never crossed" with no warning, where one of 0.1 crosses 85 C at 6.3 s.
 
-A switch cuts a step short, and each new length of step costs the implicit method as much as tens of
-steps on a large plate. It remembers the last four lengths, so a regular cycle runs at full speed.
-For an irregular timetable, put the switches on multiples of the step.
+On a large plate, each new length of step costs the implicit method as much as tens of steps, and so
+does the same length with other films. It remembers those that it used last, and a stretch has two at
+most. So a regular cycle runs at full speed after its first round, if it's no longer than this:
+
+| Plate | Lengths remembered | Switches or changes in a round |
+|-|-|-|
+| Up to 400 x 400 cells | 16 | 8 |
+| 500 x 500 | 12 | 6 |
+| 600 x 600 | 9 | 4 |
+| 700 x 700 | 7 | 3 |
+| Larger | At least 4 | 2 |
+
+Those at the same moment count as one. A longer cycle or an irregular timetable can be ten times
+slower, or more. It helps to put the switches on multiples of the step, and to use few different films.
 
 ## Cooling faces and rims
 
@@ -143,8 +154,7 @@ air's temperature stays the same, and the statement's ledger lines total the who
 - A change cuts a step short, even if the film is the same. One at or after the end has no effect.
 - An explicit step has to suit the films at every time of the run, so a strong fan can have it
   refused, however late or briefly it runs.
-- For the implicit method, a length of step with other films counts as a new length. The four that it
-  remembers are enough for one fan that starts and stops in a regular cycle.
+- Many changes can slow the implicit method, as "Choosing a step" explains.
 
 ## Reading the results
 

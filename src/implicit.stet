@@ -7,15 +7,20 @@ import ./solver { Factors, Solver }
 
 // Factoring costs much more than solving, and each length of step needs its own for each set of
 // films. A heater or a fan that's switched in a cycle needs the same few again and again, so the
-// latest are kept. Each takes a lot of memory. Four are enough for two heaters that come on
-// together, or for one fan.
-const factorings_kept = 4
+// latest are kept. A stretch has at most two lengths of step, so sixteen are enough for any cycle
+// of eight switches or changes.
+const most_kept = 16
+
+// Each takes a lot of memory, so after the first few, only as many are kept as fit in these bytes.
+const fewest_kept = 4
+const spare_bytes = 750_000_000
 
 type Factoring { seconds: F64, films: List<Positive?>, factors: Factors }
 
 pub type Stepper {
   solver: Solver,
   factorings: List<Factoring>,  // in the order that they were last used
+  room: Size,                   // how many of them are kept
 }
 
 pub spec fn Stepper.solves_for(self, cell: Cell) -> Bool { @solver.has(cell) }
@@ -28,7 +33,14 @@ pub fn Stepper.new(plate: Plate, network: Network) -> Stepper {
   var order = List<Cell>()
   whole = Block { top: 0, left: 0, bottom: plate.grid.rows, right: plate.grid.columns }
   dissect(plate, whole, edit order)
-  Stepper { solver: Solver.new(order, network.links), factorings: [] }
+  solver = Solver.new(order, network.links)
+  Stepper { room: room_for(solver.bytes_of_factors()), solver, factorings: [] }
+}
+
+fn room_for(bytes_each: Size) -> Size {
+  require bytes_each > 0
+
+  min(fewest_kept + spare_bytes / bytes_each, most_kept)
 }
 
 // `heating` is the watts that heaters put into each cell. Returns the watts that came in at each
@@ -81,9 +93,9 @@ fn Stepper.factor(edit self, network: Network, seconds: F64) {
     return
   }
 
+  if @factorings.size == @room { _ = @factorings.remove(0) }
   factors = @solver.factor(grounds(network, seconds))
   @factorings.push(Factoring { seconds, films: network.films, factors })
-  if @factorings.size > factorings_kept { _ = @factorings.remove(0) }
 }
 
 // Replaces each rise with how far above `base` it is when the step ends.

@@ -67,6 +67,9 @@ fn find_neighbors(edit stars: [Star]) {
   }
 }
 
+// About how much memory each result of `factor` takes: a `Weights` for each cell, and its shares.
+pub fn Solver.bytes_of_factors(self) -> Size { @stars.sum(star => 40 + 8 * star.neighbors.size) }
+
 // An eliminated cell, and the position in its `neighbors` of the next one to get its share.
 type Donor { rank: Rank, position: u32 }
 
