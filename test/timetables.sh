@@ -46,3 +46,33 @@ power_log() {
 high=$({ power_log; square 1000 H 0 1; } | cost 0)
 low=$({ power_log; square 1000 H 999000 1; } | cost 0)
 check 'a power log for a chip in the last row' "$low" "$high"
+
+letters=$(printf %s {a..z} {A..Z} {0..9} + =)
+
+# Takes the heaters' letters, their watts, and how many times they all switch, which is once a step.
+pulses() {
+  awk -v letters="$1" -v watts="$2" -v count="$3" 'BEGIN {
+    for (at = 1; at <= length(letters); at++) {
+      letter = substr(letters, at, 1)
+      print "heater", letter, "led" at, "of ."
+      for (step = 0; step < count; step++) {
+        print "power", letter, step % 2 ? 0 : watts, "at", 2 * step "e-3"
+      }
+    }
+  }'
+}
+
+# However many heaters there are, and wherever they're drawn, a step is refused in the time that the
+# timetable takes on a tiny map, plus the time that the map takes with no timetable. The seed is
+# fixed, so that a failure repeats.
+RANDOM=1
+for _ in 1 2 3 4; do
+  count=$((1 + RANDOM % 64)) first=$((RANDOM * 10))
+  heaters=${letters:0:count} switches=$((200000 / count)) gap=$(((360000 - first) / count))
+  timetable=$({ common 20; pulses "$heaters" 2 $switches; square 8 "$heaters" 0 1; } | cost 1 --step 1)
+  map=$({ common 20; square 600 '' 0 1; } | cost 1 --step 1)
+  both=$(
+    { common 20; pulses "$heaters" 2 $switches; square 600 "$heaters" $first $gap; } | cost 1 --step 1
+  )
+  check "a refusal with $count heaters from cell $first" "$both" $((timetable + map))
+done
