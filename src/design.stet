@@ -2,7 +2,7 @@
 import ./grid { Cell }
 import ./limits { Limit }
 import ./nanos { Interval, Nanos }
-import ./plate { Plate }
+import ./plate { Plate, Zone }
 import ./plate_reader { celsius, read_plate, read_time }
 import ./sheet { Sheet, Statement }
 import ./timetable { Switch, Timetable, Watts }
@@ -52,9 +52,10 @@ fn interval(statement: Statement, word: Str) -> Interval {
 }
 
 fn read_timetable(sheet: Sheet, plate: Plate) -> Timetable {
+  is_on_map = plate.heater_cells().map(cells => not cells.is_empty())
   var switches = List<Switch>(), taken = Set<(Int, Int)>()
   for statement in sheet.all(:power) {
-    switch = read_switch(statement, plate)
+    switch = read_switch(statement, plate.zones, is_on_map)
     if taken.has((switch.heater, switch.time)) {
       fail statement.mistake("this heater already has a power at {nanos.text(switch.time)} s")
     }
@@ -66,12 +67,12 @@ fn read_timetable(sheet: Sheet, plate: Plate) -> Timetable {
   Timetable.of(switches)
 }
 
-fn read_switch(statement: Statement, plate: Plate) -> Switch {
+fn read_switch(statement: Statement, zones: [Zone], is_on_map: [Bool]) -> Switch {
   [name, power, "at", time] = statement.words else fail statement.wrong_form()
   letter = statement.letter(name)
-  heater = plate.zones.find_where(zone => zone.letter == letter and zone.is_heater)
+  heater = zones.find_where(zone => zone.letter == letter and zone.is_heater)
     else fail statement.mistake("'{letter}' isn't a heater's letter")
-  if not plate.cells.has(:solid(heater)) { fail statement.mistake("'{letter}' isn't on the map") }
+  if not is_on_map[heater] { fail statement.mistake("'{letter}' isn't on the map") }
   watts = read_watts(statement, power)
   Switch { time: read_time(statement, time), heater, watts }
 }

@@ -226,6 +226,16 @@ pub fn Plate.solid_cells(self) -> List<Cell> {
   solids
 }
 
+// The cells of each heater, by zone. A zone that isn't a heater has none.
+pub fn Plate.heater_cells(self) -> List<List<Cell>> {
+  var by_zone = List.filled(@zones.size, List<Cell>())
+  for cell, content in @cells {
+    if content is :solid(zone) and @zones[zone].is_heater { by_zone[zone].push(cell) }
+  }
+
+  by_zone
+}
+
 // Names a cell and says what it is, as in "r3c12 (copper)".
 pub fn Plate.describe(self, cell: Cell) -> Text {
   "{@grid.name_of(cell)} ({@zone_at(cell)?.name else "cutout"})"
