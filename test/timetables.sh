@@ -76,3 +76,8 @@ for _ in 1 2 3 4; do
   )
   check "a refusal with $count heaters from cell $first" "$both" $((timetable + map))
 done
+
+# 64 LEDs of one cell each switch at every step, and so does one heater with the same cells.
+one=$({ common 2; pulses H 128 1000; square 400 "${letters//?/H}" 0 1; } | cost 0)
+many=$({ common 2; pulses "$letters" 2 1000; square 400 "$letters" 0 1; } | cost 0)
+check 'a run with 64 LEDs' "$many" "$one"
