@@ -81,3 +81,14 @@ done
 one=$({ common 2; pulses H 128 1000; square 400 "${letters//?/H}" 0 1; } | cost 0)
 many=$({ common 2; pulses "$letters" 2 1000; square 400 "$letters" 0 1; } | cost 0)
 check 'a run with 64 LEDs' "$many" "$one"
+
+# However many heaters switch, and whatever their size and place, a run takes about as long as it
+# does with each of them switched just once.
+for _ in 1 2 3; do
+  count=$((1 + RANDOM % 64)) size=$((1 + RANDOM % 20)) first=$((RANDOM * 2))
+  heaters=${letters:0:count} gap=$(((90000 - first) / (count * size)))
+  square 300 "$(for _ in $(seq $size); do printf %s "$heaters"; done)" $first $gap > drawn.map
+  steady=$({ common 2; pulses "$heaters" 2 1; cat drawn.map; } | cost 0)
+  pulsed=$({ common 2; pulses "$heaters" 2 1000; cat drawn.map; } | cost 0)
+  check "a run with $count heaters of $size cells" "$pulsed" "$steady"
+done
