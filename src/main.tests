@@ -1299,3 +1299,63 @@ test "the longest stretch that was one step is named, wherever it comes" with sc
     """
   expect_report(input, expected)
 }
+
+test "two heaters in the last row take turns at every step" with scenarios {
+  input = """
+    cell 1 1
+    thickness 1
+    start 20
+    cutout .
+    cutout o
+    material a alloy conductivity 1 density 1 specific-heat 1
+    heater H chip of a
+    heater J lamp of a
+    power H 128 at 0
+    power J 0 at 0
+    power H 0 at 0.125
+    power J 128 at 0.125
+    power H 128 at 0.25
+    power J 0 at 0.25
+    power H 0 at 0.375
+    power J 128 at 0.375
+    method explicit
+    step 0.125
+    until 0.5
+    probe one r2c1
+    probe two r2c3
+    sample every 0.25
+    map
+    aaa
+    HJJ
+    """
+  expected = """
+    A plate of 2 rows and 3 columns, run for 0.5 s in 4 explicit steps
+
+    Probes (C)
+      time (s)    one    two
+                 r2c1   r2c3
+             0  20.00  20.00
+          0.25  32.00  28.00
+           0.5  41.34  34.66
+
+    Heat map at 0.5 s: 21.84 to 41.34 C, hottest at r2c1 (chip)
+         1
+      1 |:..|
+      2 |@%*|
+      from [.] 21.84  [:] 24.01  [-] 26.18  [=] 28.34  [+] 30.51
+           [*] 32.68  [#] 34.84  [%] 37.01  [@] 39.18
+
+    Energy (J)
+      added                        64
+        by chip                    32
+        by lamp                    32
+      stored                       64
+        in alloy               10.125
+        in chip              21.34375
+        in lamp              32.53125
+      lost                          0
+      added - stored - lost         0
+
+    """
+  expect_report(input, expected)
+}

@@ -228,6 +228,10 @@ pub fn Plate.solid_cells(self) -> List<Cell> {
 
 // The cells of each heater, by zone. A zone that isn't a heater has none.
 pub fn Plate.heater_cells(self) -> List<List<Cell>> {
+  claim every cells in result {
+    every cell in cells { @is_solid(cell) }
+  }
+
   var by_zone = List.filled(@zones.size, List<Cell>())
   for cell, content in @cells {
     if content is :solid(zone) and @zones[zone].is_heater { by_zone[zone].push(cell) }

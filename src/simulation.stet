@@ -19,9 +19,10 @@ pub type Simulation {
   network: Network,
   steady_until: Interval,  // when the network's films change, or else the run ends
   stepper: Stepper,
-  pub readonly latest: Step,  // At first, this begins and ends at time 0.
-  powers: List<F64>,          // watts, by zone
-  heating: List<F64>,         // watts, by cell
+  pub readonly latest: Step,       // At first, this begins and ends at time 0.
+  heater_cells: List<List<Cell>>,  // by zone
+  powers: List<F64>,               // watts, by zone
+  heating: List<F64>,              // watts, by cell
   from_heaters: List<F64>,
   from_outside: List<F64>,  // joules, by boundary
   to_outside: List<F64>,
@@ -33,6 +34,9 @@ pub type Simulation {
   // By either method, no cutout ever gets a temperature, or any of a heater's power.
   claim @latest.after.has_empty_cutouts(@design.plate)
   claim every cell, watts in @heating { @design.plate.is_solid(cell) or watts == 0.0 }
+  claim every cells in @heater_cells {
+    every cell in cells { @design.plate.is_solid(cell) }
+  }
   claim @network.avoids_cutouts(@design.plate)
   claim if @stepper is :implicit(stepper) {
     every cell: Cell {
@@ -95,6 +99,7 @@ pub fn Simulation.new(design: Design) -> Simulation {
   Simulation {
     design,
     latest: Step { before: Frame.first(design.plate), after: Frame.first(design.plate) },
+    heater_cells: design.plate.heater_cells(),
     powers: List.filled(design.plate.zones.size, 0.0),
     heating: List.filled(network.cell_count, 0.0),
     from_heaters: List.filled(design.plate.zones.size, 0.0),
@@ -164,8 +169,8 @@ fn Simulation.switch_heaters(edit self) {
 
   for switch in @design.timetable.switches_at(@now()) {
     @powers[switch.heater] = switch.watts
-    nodes = @network.nodes.filter(node => node.zone == switch.heater)
-    for node in nodes { @heating[node.cell] = switch.watts / F64(nodes.size) }
+    cells = @heater_cells[switch.heater]
+    for cell in cells { @heating[cell] = switch.watts / F64(cells.size) }
   }
 }
 
