@@ -244,6 +244,11 @@ outside. Several rules rest on these, which are only tested:
     - Proved: no step goes past a film's change. In each step, each contact's conductance is worked out
       from the film that its statement gives for every moment of that step. An explicit step uses those
       conductances. Nothing else about the plate changes.
+12. **The warning.**
+    - Proved: a stretch is chosen for the warning exactly when the run is implicit and took a whole
+      stretch in one step. The one that's chosen was such a step, none was longer, and none of the same
+      length was earlier.
+    - Only tested: the line that's printed for it.
 
 Two things are proved of reading a design: each held or cooled edge, face or rim that's accepted
 covers a solid cell, and no two statements are accepted for the same face, face's letter or rim.
@@ -251,8 +256,10 @@ Refusing a second statement for an edge is only tested.
 
 Also only tested: the rest of reading designs, such as finding a limit's cells and leaving out no
 statement or `then`. So are probes, heat maps and all that's printed. Temperatures are compared with
-textbook solutions. Random plates, with faces, rims, fans, limits and two heaters, are compared with an
-independent model on their refusals, crossings, peaks, regions, printed lists, probes, heat maps'
+textbook solutions, and scripts time long timetables and regular cycles on large plates.
+
+Random plates, with faces, rims, fans, limits and two heaters, are compared with an independent
+model on their refusals, warnings, crossings, peaks, regions, printed lists, probes, heat maps'
 temperatures and each line of the ledger.
 
 The ledger's entries are counted separately, and its last line shows what rounding has left over.

@@ -7,16 +7,67 @@ pub data Stretch { start: Nanos, end: Nanos } where start < end
 
 pub fn Stretch.length(self) -> Nanos { @end - @start }
 
+spec fn is_divided_at(design: Design, time: Int) -> Bool {
+  time == 0
+    or time == design.until
+    or design.plate.changes_film_at(time)
+    or any switch in design.timetable.switches { switch.time == time }
+}
+
+pub spec fn is_stretch(design: Design, start: Int, end: Int) -> Bool {
+  0 <= start < end <= design.until
+    and is_divided_at(design, start)
+    and is_divided_at(design, end)
+    and every time in start + 1..end { not is_divided_at(design, time) }
+}
+
+// The warning names this stretch, a longer one, or an earlier one of the same length.
+pub spec fn is_warned_of(start: Int, end: Int, warning: Stretch?) -> Bool {
+  named = warning else return false
+  end - start < named.length() or (end - start == named.length() and named.start <= start)
+}
+
 // The longest stretch that an implicit run takes in a single step, and of equals the earliest.
 pub fn to_warn_of(design: Design) -> Stretch? {
+  claim if result is some(named) {
+    design.method is :implicit
+      and is_stretch(design, named.start, named.end)
+      and named.length() <= design.step
+  }
+
+  claim if design.method is :implicit {
+    every start in 0..design.until {
+      every end in start..=start + design.step {
+        if is_stretch(design, start, end) { is_warned_of(start, end, result) }
+      }
+    }
+  }
+
   if design.method is :explicit { return none }
 
-  var longest: Stretch? = none, start: Nanos = 0
-  while start < design.until {
-    steady_until = design.plate.steady_until(start, design.until)
-    stretch = Stretch { start, end: design.timetable.step_end(start, nanos.longest, steady_until) }
+  var longest: Stretch? = none, now: Nanos = 0
+  while now < design.until {
+    invariant is_divided_at(design, now) and (longest?.end else 0) <= now
+    invariant every start in 0..now {
+      every end in start..=start + design.step {
+        if is_stretch(design, start, end) { is_warned_of(start, end, longest) }
+      }
+    }
+
+    steady_until = design.plate.steady_until(now, design.until)
+    next = design.timetable.step_end(now, nanos.longest, steady_until)
+    stretch = Stretch { start: now, end: next }
+
+    // No other stretch starts within this one.
+    prove is_stretch(design, now, next)
+    prove every start in now..next {
+      every end: Int {
+        if is_stretch(design, start, end) { start == now and end == next }
+      }
+    }
+
     if (longest?.length() else 0) < stretch.length() <= design.step { longest = stretch }
-    start = stretch.end
+    now = next
   }
 
   longest

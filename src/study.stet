@@ -7,7 +7,7 @@ import ./limits { Limit, Watch }
 import ./nanos { Nanos }
 import ./network { Network }
 import ./simulation { Simulation }
-import ./stretch { Stretch }
+import ./stretch { Stretch, is_stretch, is_warned_of }
 
 // What each of the design's probes read at one time.
 pub data Sample { time: Nanos, temperatures: List<F64> }
@@ -49,7 +49,23 @@ pub fn Study.run(design: Design) -> Study {
     }
   }
 
+  // An implicit run warns exactly when it took a whole stretch in one step, and names the longest.
+  claim if succeeds and result.single_step is some(named) {
+    design.method is :implicit
+      and is_stretch(design, named.start, named.end)
+      and has_step(result.history, named)
+  }
+
+  claim if succeeds and design.method is :implicit {
+    every step in result.history {
+      if is_stretch(design, step.before.time, step.after.time) {
+        is_warned_of(step.before.time, step.after.time, result.single_step)
+      }
+    }
+  }
+
   var simulation = Simulation.new(design), steps = 0
+  single_step = stretch.to_warn_of(design)
   var samples = List<Sample>(), frames = List<Frame>()
   var watches =
     design.limits.map(limit => Watch.new(limit, design.plate.start, design.plate.cells.size))
@@ -58,6 +74,11 @@ pub fn Study.run(design: Design) -> Study {
     // The limits have been checked against every step but the latest, which goes on from those.
     invariant have_seen(watches, design.limits, history)
       and frame.follow_on(Frame.first(design.plate), history + [simulation.latest])
+
+    // The run either hasn't entered the stretch that's named, or has crossed it in one step.
+    invariant if single_step is some(named) {
+      simulation.now() <= named.start or has_step(history + [simulation.latest], named)
+    }
 
     add_samples(edit samples, design, simulation.latest)
     add_frames(edit frames, design, simulation.latest)
@@ -71,12 +92,18 @@ pub fn Study.run(design: Design) -> Study {
 
   Study {
     steps,
-    single_step: stretch.to_warn_of(design),
+    single_step,
     samples,
     frames,
     watches,
     ledger: simulation.ledger(),
     history: proof_only(history),
+  }
+}
+
+spec fn has_step(steps: [Step], stretch: Stretch) -> Bool {
+  any step in steps {
+    step.before.time == stretch.start and step.after.time == stretch.end
   }
 }
 
