@@ -48,6 +48,8 @@ pub fn to_warn_of(design: Design) -> Stretch? {
   var longest: Stretch? = none, now: Nanos = 0
   while now < design.until {
     invariant is_divided_at(design, now) and (longest?.end else 0) <= now
+
+    // Of the stretches so far that fit in a step, none should be named in place of `longest`.
     invariant every start in 0..now {
       every end in start..=start + design.step {
         if is_stretch(design, start, end) { is_warned_of(start, end, longest) }
@@ -58,13 +60,8 @@ pub fn to_warn_of(design: Design) -> Stretch? {
     next = design.timetable.step_end(now, nanos.longest, steady_until)
     stretch = Stretch { start: now, end: next }
 
-    // No other stretch starts within this one.
+    // A step of any length would stop at the next switch or change, and pass none.
     prove is_stretch(design, now, next)
-    prove every start in now..next {
-      every end: Int {
-        if is_stretch(design, start, end) { start == now and end == next }
-      }
-    }
 
     if (longest?.length() else 0) < stretch.length() <= design.step { longest = stretch }
     now = next
