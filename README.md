@@ -193,21 +193,30 @@ outside. Several rules rest on these, which are only tested:
      takes a longer step than it was given, or an explicit one that's too long for the films that it
      uses.
    - Only tested: the formula for the longest step that a cell allows.
-2. **Heat between neighbors.**
+2. **Heat and the ledger.**
    - Proved: each pair of solid neighbors has exactly one link, whose conductance is positive, and no
      other cells are linked. Each solid cell has one heat capacity, and one contact for each of its held
      or cooled surfaces. Every explicit step crosses each link and contact once, takes from one
      cell the same watts that it gives to the other, and warms each cell by its total, except
      that a rise under 1e-150 degrees counts as none.
    - Only tested: that the ledger balances.
+   - Proved: each contact belongs to the statement that covers its surface. Counting a step's energy
+     adds each contact's heat once, to that statement's added or lost total and to no other.
+   - Only tested: that each step is counted once, with the heat that its cells really exchanged, and
+     that those totals start at zero and are the ones printed.
 3. **Cutouts.**
    - Proved: no cutout has a heat capacity, a link or a contact. After any number of
      steps of either method, none has a temperature or any of a heater's power.
-4. **Regions.**
+4. **Overheated cells.**
    - Proved: the regions list each overheated cell exactly once and no other cell. Two such cells
      that share a side are in the same region, each region is in one piece, and none is empty. The
      cells recorded as overheated are just those of the limit that were over it at the time given.
    - Only tested: that "most widely" is the first time that the most cells were over.
+   - Proved: each of a limit's cells that was over it at time 0, or after any step, is in at least one
+     of the lists that are chosen for its report.
+   - Only tested: that the "at any time" list is left out when the others have every cell, and that
+     it repeats their cells when it's there.
+   - Proved: none of those lists has any other cell.
 5. **Crossings.**
    - Proved: each limit is checked at time 0 and after every step, up to the end of the run. A
      crossing is recorded exactly when one of its cells was over at one of those times, and is from
@@ -219,36 +228,23 @@ outside. Several rules rest on these, which are only tested:
    - Only tested: turning that into a time, how ties are settled, and that the peak was reached
      when and where it says. It's also only tested that solid cells' temperatures stay finite, and one
      that isn't a number would never count as over.
-6. **Heaters.**
+6. **Heaters and films.**
    - Proved: no step goes past a heater's switch. Each step adds to a heater's running total the
      timetable's power times the step's length.
    - Only tested: that the total starts at zero and is the one in the ledger, and that the heater's
      cells get that power, in equal shares.
-7. **No hot spot is left out.**
-   - Proved: each of a limit's cells that was over it at time 0, or after any step, is in at least one
-     of the lists that are chosen for its report.
-   - Only tested: that the "at any time" list is left out when the others have every cell, and that
-     it repeats their cells when it's there.
-8. **No false hot spot.**
-   - Proved: none of those lists has any other cell. By rule 4, its regions have each cell once.
-9. **One condition for each surface.**
+   - Proved: no step goes past a film's change. In each step, each contact's conductance is worked out
+     from the film that its statement gives for every moment of that step. An explicit step uses those
+     conductances. Nothing else about the plate changes.
+7. **One condition for each surface.**
    - Proved: at most one statement covers each side and face of a solid cell, and none covers a side
      between two solid cells. A surface has exactly one contact if its statement is held or cooled, at
      that statement's temperature, and otherwise has none.
-10. **Each statement's own lines.**
-    - Proved: each contact belongs to the statement that covers its surface. Counting a step's energy
-      adds each contact's heat once, to that statement's added or lost total and to no other.
-    - Only tested: that each step is counted once, with the heat that its cells really exchanged, and
-      that those totals start at zero and are the ones printed.
-11. **Films.**
-    - Proved: no step goes past a film's change. In each step, each contact's conductance is worked out
-      from the film that its statement gives for every moment of that step. An explicit step uses those
-      conductances. Nothing else about the plate changes.
-12. **The warning.**
-    - Proved: a stretch is chosen for the warning exactly when the run is implicit and took a whole
-      stretch in one step. The one that's chosen was such a step, none was longer, and none of the same
-      length was earlier.
-    - Only tested: the line that's printed for it.
+8. **The warning.**
+   - Proved: a stretch is chosen for the warning exactly when the run is implicit and took a whole
+     stretch in one step. The one that's chosen was such a step, none was longer, and none of the same
+     length was earlier.
+   - Only tested: the line that's printed for it.
 
 Two things are proved of reading a design: each held or cooled edge, face or rim that's accepted
 covers a solid cell, and no two statements are accepted for the same face, face's letter or rim.
