@@ -1,5 +1,5 @@
 // These tests, and those in cases/, run the real main on a simulated machine.
-import server/scenarios { CommandResult, run_command }
+import server/scenarios { CommandResult, run_command, write_file }
 
 // A cell of this alloy holds 1 J/K, and passes 1 W/K to another.
 const usual_plate: List<(Text, Text)> = [
@@ -103,11 +103,46 @@ test "a whole report, worked out by hand" with scenarios {
   expect_report(design(statements, ".Ha"), expected)
 }
 
+test "a design is read from a file, and its edges have a fixed order in the ledger" with scenarios {
+  statements = """
+    face back air 68 film 2; edge bottom air 20 film 2; edge top held 52
+    edge right air 4 film 2; edge left held 36
+    start 84; step 0.0625; until 0.125
+    """
+  expected = """
+    A plate of 1 row and 2 columns, run for 0.125 s in 2 explicit steps
+
+    Heat map at 0.125 s: 59.69 to 60.31 C, hottest at r1c2 (alloy)
+         1
+      1 |.@|
+      from [.] 59.69  [:] 59.76  [-] 59.83  [=] 59.90  [+] 59.97
+           [*] 60.03  [#] 60.10  [%] 60.17  [@] 60.24
+
+    Energy (J)
+      added                        0
+      stored                     -48
+        in alloy                 -48
+      lost                        48
+        at the left edge      10.125
+        at the right edge      9.125
+        at the top edge       12.375
+        at the bottom edge   14.1875
+        at the back face      2.1875
+      added - stored - lost        0
+
+    """
+  with_tool(() => {
+    write_file("bar.plate", design(statements, "aa"))
+    expect run_command("bar.plate") == CommandResult { stdout: expected }
+  })
+}
+
 test "a design that's wrong or can't be read is reported" with scenarios {
   expect_refusal(design("step 0", "a"), "line 6: 'step' has to be more than 0")
   with_tool(() => {
-    expect run_command("x")
-      == CommandResult { exit_code: 2, stderr: "heatplate: \"x\": no such file or folder\n" }
+    name = each("x", "missing.plate")
+    expect run_command(name)
+      == CommandResult { exit_code: 2, stderr: "heatplate: \"{name}\": no such file or folder\n" }
   })
 }
 

@@ -222,3 +222,13 @@ test "a letter in two statements for one face is refused" with scenarios {
   input = design("cutout o; heater H chip of a; {faces}", "Ha")
   expect_refusal(input, "line 9: the back face in H is given twice")
 }
+
+test "an edge that's given twice is refused, even if both are insulated" with scenarios {
+  input = design("edge left insulated; edge left insulated", "a.")
+  expect_refusal(input, "line 7: the left edge is given twice")
+}
+
+test "an edge that would do nothing is reported before an earlier rim that would" with scenarios {
+  input = design("cutout o; rim o held 50; edge right held 50", "a.")
+  expect_refusal(input, "line 8: the right side has only cutouts, so this edge would do nothing")
+}

@@ -18,6 +18,14 @@ test "faces and rims count toward a cell's longest explicit step" with scenarios
   )
 }
 
+test "a strong film counts toward the longest step, even for a microsecond" with scenarios {
+  fan = "face back air 20 film 2 then 6 at 7 then 2 at 7.000001"
+  expect_refusal(
+    design("{fan}; step 0.3125; until 10", "aaa"),
+    "an explicit step of 0.3125 s is too long for cell r1c2 (alloy), which allows 0.2857 s. {advice}",
+  )
+}
+
 // This is examples/fan.plate with one pulse. The chip really passes 85 C at 6.3 s.
 test "a pulse that halving the step doesn't divide is warned of" with scenarios {
   statements = """
