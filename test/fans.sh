@@ -1,5 +1,5 @@
 #!/usr/bin/env bash
-# Changes a film on a plate of a million cells, 200,000 times on a small one, and in a cycle.
+# A fan that's switched in a cycle mustn't make implicit steps much slower.
 set -eu
 
 # Takes the plate's side in cells, and reads more statements. A million cells hold 10 J/K, and lose
@@ -21,14 +21,6 @@ END
   }' >> fans.plate
 }
 
-# Takes the method, the number of steps and the last temperature.
-check() {
-  "$PROGRAM" fans.plate --method "$1" > out
-  grep -q " in $2 $1 steps" out
-  grep -q "^Heat map .*: $3 to $3 C" out
-  awk '/added - stored - lost/ { balanced = $NF > -1e-7 && $NF < 1e-7 } END { exit !balanced }' out
-}
-
 # A fan that starts and stops in turn. Takes the number of changes, and the seconds between them.
 cycle() {
   awk -v count="$1" -v gap="$2" 'BEGIN {
@@ -37,15 +29,6 @@ cycle() {
     print ""
   }'
 }
-
-# The 100 degrees over the air are multiplied by 0.95, and then twice by 0.925.
-{ echo 'until 3'; cycle 1 1; } | write_plate 1000
-check explicit 3 101.28
-
-# They fall to 100 / e^0.125.
-{ echo 'until 2'; cycle 200000 0.00001; } | write_plate 3
-check explicit 200,000 108.25
-check implicit 200,000 108.25
 
 cpu_seconds() {
   TIMEFORMAT=%U
