@@ -49,3 +49,16 @@ expect_balance() {
     END { exit !balanced }
   ' out || fail "the ledger isn't within $1 J: $(tail -1 out)"
 }
+
+# Takes the exit code to expect and any options. Runs the design on standard input, and prints the
+# CPU microseconds that it took.
+cost() {
+  cat > timed.plate
+  expect_exit "$1" timed.plate "${@:2}"
+  tr -d ., < seconds | awk '{ printf "%.0f\n", 1000 * ($1 + $2) }'
+}
+
+# Takes what was run, its cost, and what it should roughly have cost. Three times that is too slow.
+expect_cost() {
+  test "$2" -lt $((3 * $3)) || fail "$1 took $2 microseconds, where about $3 would do"
+}
