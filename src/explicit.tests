@@ -1,6 +1,6 @@
 import ./samples { unit_plate }
 
-test "the cell with the most faces is named, and a step at its bound is allowed" {
+test "the cell with the most shared sides is named, and a step at its bound is allowed" {
   network = Network.of(unit_plate("", "AAA AAA AAA"))
   expect refusal(network, 250_000_000) is none
   expect refusal(network, each(250_000_001, nanos.longest))

@@ -56,7 +56,7 @@ spec fn links_between(links: [Link], a: Cell, b: Cell) -> Int {
   )
 }
 
-spec fn contacts_between(contacts: [Contact], cell: Cell, surface: Surface) -> Int {
+spec fn contacts_at(contacts: [Contact], cell: Cell, surface: Surface) -> Int {
   contacts.count(contact => contact.cell == cell and contact.surface == surface)
 }
 
@@ -64,7 +64,7 @@ spec fn one_if(condition: Bool) -> Int {
   if condition { 1 } else { 0 }
 }
 
-spec fn share_a_face(plate: Plate, a: Cell, b: Cell) -> Bool {
+spec fn share_a_side(plate: Plate, a: Cell, b: Cell) -> Bool {
   plate.is_solid(a) and plate.is_solid(b) and plate.grid.are_neighbors(a, b)
 }
 
@@ -98,14 +98,14 @@ pub fn Network.of(plate: Plate) -> Network {
   // Each pair of solid neighbors has exactly one link, and no other cells have any.
   claim every a: Cell {
     every b: Cell {
-      links_between(result.links, a, b) == one_if(share_a_face(plate, a, b))
+      links_between(result.links, a, b) == one_if(share_a_side(plate, a, b))
     }
   }
 
   // The same goes for contacts and the surfaces that are held or cooled.
   claim every cell: Cell {
     every surface: Surface {
-      contacts_between(result.contacts, cell, surface) == one_if(is_exposed(plate, cell, surface))
+      contacts_at(result.contacts, cell, surface) == one_if(is_exposed(plate, cell, surface))
     }
   }
 
@@ -180,7 +180,7 @@ fn links_of(plate: Plate) -> List<Link> {
   claim every link in result { plate.is_solid(link.first) and plate.is_solid(link.second) }
   claim every a: Cell {
     every b: Cell {
-      links_between(result, a, b) == one_if(share_a_face(plate, a, b))
+      links_between(result, a, b) == one_if(share_a_side(plate, a, b))
     }
   }
 
@@ -188,7 +188,7 @@ fn links_of(plate: Plate) -> List<Link> {
   for cell in 0..plate.cells.size {
     invariant every a: Cell {
       every b: Cell {
-        links_between(links, a, b) == one_if(min(a, b) < cell and share_a_face(plate, a, b))
+        links_between(links, a, b) == one_if(min(a, b) < cell and share_a_side(plate, a, b))
       }
     }
 
@@ -222,7 +222,7 @@ fn contacts_of(plate: Plate) -> List<Contact> {
   claim every contact in result { plate.is_solid(contact.cell) }
   claim every cell: Cell {
     every surface: Surface {
-      contacts_between(result, cell, surface) == one_if(is_exposed(plate, cell, surface))
+      contacts_at(result, cell, surface) == one_if(is_exposed(plate, cell, surface))
     }
   }
 
@@ -239,8 +239,7 @@ fn contacts_of(plate: Plate) -> List<Contact> {
       invariant every other: Cell {
         every its: Surface {
           is_done = other < cell or (other == cell and surfaces[..at].has(its))
-          contacts_between(contacts, other, its)
-            == one_if(is_done and is_exposed(plate, other, its))
+          contacts_at(contacts, other, its) == one_if(is_done and is_exposed(plate, other, its))
         }
       }
 

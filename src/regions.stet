@@ -1,4 +1,4 @@
-// Groups overheated cells into regions. Cells are joined by a shared face, and not by a corner.
+// Groups overheated cells into regions. Cells are joined by a shared side, and not by a corner.
 import graph { UnionFind }
 import ./grid { Cell, Grid }
 
