@@ -1,5 +1,6 @@
 // The implicit method (backward Euler): heat flows as the temperatures at the end of a step say.
 // However long the step, it doesn't overshoot or ring.
+import ./dissection
 import ./grid { Cell }
 import ./network { Contact, Network }
 import ./plate { Plate, Positive }
@@ -30,10 +31,7 @@ pub fn Stepper.new(plate: Plate, network: Network) -> Stepper {
     if result.solves_for(cell) { plate.is_solid(cell) }
   }
 
-  var order = List<Cell>()
-  whole = Block { top: 0, left: 0, bottom: plate.grid.rows, right: plate.grid.columns }
-  dissect(plate, whole, edit order)
-  solver = Solver.new(order, network.links)
+  solver = Solver.new(dissection.order_of(plate), network.links)
   Stepper { room: room_for(solver.bytes_of_factors()), solver, factorings: [] }
 }
 
@@ -139,32 +137,4 @@ fn grounds(network: Network, seconds: F64) -> List<F64> {
   for node in network.nodes { by_cell[node.cell] = node.capacity / seconds }
   for contact in network.contacts { by_cell[contact.cell] += contact.conductance }
   by_cell
-}
-
-// A rectangle of cells. It stops just before `bottom` and `right`.
-type Block { top: Size, left: Size, bottom: Size, right: Size }
-
-// Nested dissection: lists each half of a block, and then the line between them. Eliminating one
-// half joins nothing to the other, so n cells take about n log n memory, whatever the map's shape.
-fn dissect(plate: Plate, block: Block, edit order: List<Cell>) {
-  claim every cell in order { (old order).has(cell) or plate.is_solid(cell) }
-
-  (height, width) = (block.bottom - block.top, block.right - block.left)
-  if height == 0 or width == 0 { return }
-
-  line = if height > width {
-    middle = block.top + height / 2
-    dissect(plate, Block { ..block, bottom: middle }, edit order)
-    dissect(plate, Block { ..block, top: middle + 1 }, edit order)
-    List.filled_by(width, at => plate.grid.cell_at(middle, block.left + at))
-  } else {
-    middle = block.left + width / 2
-    dissect(plate, Block { ..block, right: middle }, edit order)
-    dissect(plate, Block { ..block, left: middle + 1 }, edit order)
-    List.filled_by(height, at => plate.grid.cell_at(block.top + at, middle))
-  }
-
-  for cell in line {
-    if plate.is_solid(cell) { order.push(cell) }
-  }
 }
