@@ -1,28 +1,13 @@
 // The implicit method (backward Euler): heat flows as the temperatures at the end of a step say.
 // However long the step, it doesn't overshoot or ring.
 import ./dissection
+import ./factorings { Factorings }
 import ./grid { Cell }
 import ./network { Contact, Network }
-import ./plate { Plate, Positive }
+import ./plate { Plate }
 import ./solver { Factors, Solver }
 
-// Factoring costs much more than solving, and each length of step needs its own for each set of
-// films. A heater or a fan that's switched in a cycle needs the same few again and again, so the
-// latest are kept. A stretch has at most two lengths of step, so sixteen are enough for any cycle
-// of eight switches or changes.
-const most_kept = 16
-
-// Each takes a lot of memory, so after the first few, only as many are kept as fit in these bytes.
-const fewest_kept = 4
-const spare_bytes = 750_000_000
-
-type Factoring { seconds: F64, films: List<Positive?>, factors: Factors }
-
-pub type Stepper {
-  solver: Solver,
-  factorings: List<Factoring>,  // in the order that they were last used
-  room: Size,                   // how many of them are kept
-}
+pub type Stepper { solver: Solver, factorings: Factorings }
 
 pub spec fn Stepper.solves_for(self, cell: Cell) -> Bool { @solver.has(cell) }
 
@@ -32,13 +17,7 @@ pub fn Stepper.new(plate: Plate, network: Network) -> Stepper {
   }
 
   solver = Solver.new(dissection.order_of(plate), network.links)
-  Stepper { room: room_for(solver.bytes_of_factors()), solver, factorings: [] }
-}
-
-fn room_for(bytes_each: Size) -> Size {
-  require bytes_each > 0
-
-  min(fewest_kept + spare_bytes / bytes_each, most_kept)
+  Stepper { factorings: Factorings.new(solver.bytes_of_factors()), solver }
 }
 
 // `heating` is the watts that heaters put into each cell. Returns the watts that came in at each
@@ -58,9 +37,10 @@ pub fn Stepper.advance(
       or identical(rises[cell], (old rises)[cell])
   }
 
-  @factor(network, seconds)
+  factors =
+    @factorings.get_or_make(seconds, network.films, () => @solver.factor(grounds(network, seconds)))
   before = copy rises
-  @solve_above(0.0, network, edit rises, heating, seconds)
+  solve_above(@solver, factors, 0.0, network, edit rises, heating, seconds)
   var contact_flows = network.contacts.map(contact => contact.inflow(rises))
 
   // Measured from a boundary's own temperature, the cells beside it keep all of their digits.
@@ -71,7 +51,7 @@ pub fn Stepper.advance(
 
   for base in bases {
     var above = copy before
-    @solve_above(base, network, edit above, heating, seconds)
+    solve_above(@solver, factors, base, network, edit above, heating, seconds)
     for at, contact in network.contacts {
       if contact.outside_rise == base {
         contact_flows[at] = -contact.conductance * above[contact.cell]
@@ -82,23 +62,10 @@ pub fn Stepper.advance(
   contact_flows
 }
 
-// Puts this step's factoring last.
-fn Stepper.factor(edit self, network: Network, seconds: F64) {
-  kept =
-    @factorings.find_last_where(each => each.seconds == seconds and each.films == network.films)
-  if kept is some(found) {
-    for at in found + 1..@factorings.size { @factorings.swap(at - 1, at) }
-    return
-  }
-
-  if @factorings.size == @room { _ = @factorings.remove(0) }
-  factors = @solver.factor(grounds(network, seconds))
-  @factorings.push(Factoring { seconds, films: network.films, factors })
-}
-
 // Replaces each rise with how far above `base` it is when the step ends.
-fn Stepper.solve_above(
-  self,
+fn solve_above(
+  solver: Solver,
+  factors: Factors,
   base: F64,
   network: Network,
   edit rises: [F64],
@@ -106,7 +73,7 @@ fn Stepper.solve_above(
   seconds: F64,
 ) {
   claim every cell in 0..rises.size {
-    @solves_for(cell)
+    solver.has(cell)
       or network.has_node(cell)
       or network.contacts.any(contact => contact.cell == cell)
       or identical(rises[cell], (old rises)[cell])
@@ -121,8 +88,7 @@ fn Stepper.solve_above(
     rises[contact.cell] += contact.conductance * (contact.outside_rise - base)
   }
 
-  factoring = @factorings.last() else panic("this step has been factored")
-  @solver.solve(factoring.factors, edit rises)
+  solver.solve(factors, edit rises)
 }
 
 // When a cell is almost at its contact's temperature, their difference is largely rounding, which a

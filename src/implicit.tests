@@ -7,9 +7,9 @@ test "a step's answer doesn't depend on the lengths of the steps before it" (len
   network = Network.of(plate)
   heating = [0.0, 5.0, 0.0, 0.0, 0.0, 0.0]
   var stepper = Stepper.new(plate, network), rises = List.filled(6, 0.0)
-  stepper.room = each(fewest_kept, most_kept)
+  stepper.factorings = factorings.each_room()
   for length in lengths {
-    seconds = F64(1 + length % (2 * stepper.room)) / 10.0
+    seconds = F64(1 + length % (2 * stepper.factorings.room)) / 10.0
     var fresh = Stepper.new(plate, network), expected = copy rises
     expected_flows = fresh.advance(network, edit expected, heating, seconds)
     flows = stepper.advance(network, edit rises, heating, seconds)
@@ -28,7 +28,7 @@ test "a step's answer doesn't depend on the films of the steps before it" (
   heating = [0.0, 5.0, 0.0, 0.0, 0.0, 0.0]
   var network = Network.of(plate)
   var stepper = Stepper.new(plate, network), rises = List.filled(6, 0.0)
-  stepper.room = each(fewest_kept, most_kept)
+  stepper.factorings = factorings.each_room()
   for (second, is_short) in steps {
     network.set_films(plate, Int(second % 4) * 1_000_000_000)
     seconds = if is_short { 0.1 } else { 0.3 }
@@ -36,7 +36,7 @@ test "a step's answer doesn't depend on the films of the steps before it" (
     expected_flows = fresh.advance(network, edit expected, heating, seconds)
     flows = stepper.advance(network, edit rises, heating, seconds)
     expect rises == expected and flows == expected_flows
-    expect stepper.factorings.size <= stepper.room
+    expect stepper.factorings.kept.size <= stepper.factorings.room
   }
 }
 
@@ -56,18 +56,12 @@ test "a cycle of up to eight stretches needs no factoring after its first round"
       network.set_films(plate, film_time)
       for done in 0..length by 10 {
         seconds = F64(min(10, length - done))
-        expect round == 0
-          or stepper.factorings.any(kept => kept.seconds == seconds and kept.films == network.films)
+        expect round == 0 or stepper.factorings.kept.any(kept => {
+          kept.seconds == seconds and kept.films == network.films
+        })
+
         _ = stepper.advance(network, edit rises, [0.0; 6], seconds)
       }
     }
   }
-}
-
-test "a larger plate keeps fewer factorings, but never under four or 1 GB more than four take" (
-  bytes_each: u32,
-) {
-  if bytes_each == 0 { return }
-  room = room_for(bytes_each)
-  expect room >= 4 and (room - 4) * bytes_each < 1_000_000_000
 }
