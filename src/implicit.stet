@@ -39,62 +39,75 @@ pub fn Stepper.advance(
 
   factors =
     @factorings.get_or_make(seconds, network.films, () => @solver.factor(grounds(network, seconds)))
+  equations = Equations { solver: @solver, factors, network, heating, seconds }
   before = copy rises
-  solve_above(@solver, factors, 0.0, network, edit rises, heating, seconds)
-  var contact_flows = network.contacts.map(contact => contact.inflow(rises))
+  equations.solve_above(0.0, edit rises)
+  equations.contact_flows(before, rises)
+}
 
-  // Measured from a boundary's own temperature, the cells beside it keep all of their digits.
-  var bases = List<F64>()
-  for contact in network.contacts {
-    if has_lost_digits(contact, rises) { bases.push_unique(contact.outside_rise) }
-  }
-
-  for base in bases {
-    var above = copy before
-    solve_above(@solver, factors, base, network, edit above, heating, seconds)
-    for at, contact in network.contacts {
-      if contact.outside_rise == base {
-        contact_flows[at] = -contact.conductance * above[contact.cell]
-      }
-    }
-  }
-
-  contact_flows
+// One step's equations, factored and ready to solve.
+type Equations {
+  solver: read Solver,
+  factors: read Factors,
+  network: read Network,
+  heating: [F64],
+  seconds: F64,
 }
 
 // Replaces each rise with how far above `base` it is when the step ends.
-fn solve_above(
-  solver: Solver,
-  factors: Factors,
-  base: F64,
-  network: Network,
-  edit rises: [F64],
-  heating: [F64],
-  seconds: F64,
-) {
+fn Equations.solve_above(self, base: F64, edit rises: [F64]) {
   claim every cell in 0..rises.size {
-    solver.has(cell)
-      or network.has_node(cell)
-      or network.contacts.any(contact => contact.cell == cell)
+    @solver.has(cell)
+      or @network.has_node(cell)
+      or @network.contacts.any(contact => contact.cell == cell)
       or identical(rises[cell], (old rises)[cell])
   }
 
   // Each rise becomes its cell's source, which the solver turns into the answer.
-  for node in network.nodes {
-    rises[node.cell] = node.capacity / seconds * (rises[node.cell] - base) + heating[node.cell]
+  for node in @network.nodes {
+    rises[node.cell] = node.capacity / @seconds * (rises[node.cell] - base) + @heating[node.cell]
   }
 
-  for contact in network.contacts {
+  for contact in @network.contacts {
     rises[contact.cell] += contact.conductance * (contact.outside_rise - base)
   }
 
-  solver.solve(factors, edit rises)
+  @solver.solve(@factors, edit rises)
 }
 
+// The watts that came in at each contact, given the rises before and after the step.
+//
 // When a cell is almost at its contact's temperature, their difference is largely rounding, which a
-// long step would multiply into a visible amount of energy.
-fn has_lost_digits(contact: Contact, rises: [F64]) -> Bool {
-  (contact.outside_rise - rises[contact.cell]).abs() < 1e-5 * contact.outside_rise.abs()
+// long step would multiply into a visible amount of energy. So the step is solved again, measured
+// from that temperature, and then the difference keeps all of its digits.
+fn Equations.contact_flows(self, before: [F64], after: [F64]) -> List<F64> {
+  var flows = @network.contacts.map(contact => contact.inflow(after))
+  for base in bases_to_measure_from(@network.contacts, after) {
+    var above = copy before
+    @solve_above(base, edit above)
+    for at, contact in @network.contacts {
+      if contact.outside_rise == base { flows[at] = -contact.conductance * above[contact.cell] }
+    }
+  }
+
+  flows
+}
+
+// A rise has about sixteen digits, so a difference that's this small a part of it has eleven. That
+// leaves two to spare, since the ledger has to balance to a billionth.
+const least_trusted_part = 1e-5
+
+// The outside rises of the contacts that have lost too many digits, once each.
+fn bases_to_measure_from(contacts: [Contact], rises: [F64]) -> List<F64> {
+  var bases = List<F64>()
+  for contact in contacts {
+    outside = contact.outside_rise
+    if (outside - rises[contact.cell]).abs() < least_trusted_part * outside.abs() {
+      bases.push_unique(outside)
+    }
+  }
+
+  bases
 }
 
 // What ties each cell to a temperature that's already known: its own last one, and its contacts'.

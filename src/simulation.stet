@@ -12,13 +12,14 @@ import ./timetable { Switch }
 
 pub data StepTooLong { bound: StepBound }
 
-type Stepper = explicit | implicit(implicit.Stepper)
+// What a method keeps from one step to the next.
+type MethodState = explicit | implicit(implicit.Stepper)
 
 pub type Simulation {
   pub readonly design: read Design,
   network: Network,
   steady_until: Interval,  // when the network's films change, or else the run ends
-  stepper: Stepper,
+  method_state: MethodState,
   pub readonly latest: Step,       // At first, this begins and ends at time 0.
   heater_cells: List<List<Cell>>,  // by zone
   powers: List<F64>,               // watts, by zone
@@ -27,7 +28,7 @@ pub type Simulation {
   from_outside: List<F64>,  // joules, by boundary
   to_outside: List<F64>,
 }
-  claim (@stepper is :explicit) == (@design.method is :explicit)
+  claim (@method_state is :explicit) == (@design.method is :explicit)
   claim @powers.size == @from_heaters.size
   claim are_in_order(@network.nodes)
   claim @heating.size == @latest.after.rises.size == @design.plate.cells.size
@@ -38,7 +39,7 @@ pub type Simulation {
     every cell in cells { @design.plate.is_solid(cell) }
   }
   claim @network.avoids_cutouts(@design.plate)
-  claim if @stepper is :implicit(stepper) {
+  claim if @method_state is :implicit(stepper) {
     every cell: Cell {
       if stepper.solves_for(cell) { @design.plate.is_solid(cell) }
     }
@@ -85,7 +86,7 @@ pub fn Simulation.new(design: Design) -> Simulation {
   }
 
   network = Network.of(design.plate)
-  stepper: Stepper = match design.method {
+  method_state: MethodState = match design.method {
     :explicit => {
       if explicit.refusal_until(network, design.plate, design.step, design.until) is some(bound) {
         fail StepTooLong { bound }
@@ -107,7 +108,7 @@ pub fn Simulation.new(design: Design) -> Simulation {
     to_outside: List.filled(design.plate.boundaries.size, 0.0),
     network,
     steady_until: design.plate.steady_until(0, design.until),
-    stepper,
+    method_state,
   }
 }
 
@@ -146,7 +147,7 @@ pub fn Simulation.step(edit self) {
   if @now() == @steady_until { @change_films() }
   end = @design.timetable.step_end(@now(), @design.step, @steady_until)
   seconds = nanos.seconds(end - @now())
-  contact_flows = match edit @stepper {
+  contact_flows = match edit @method_state {
     :explicit => explicit.advance(@network, edit @latest.after.rises, @heating, seconds)
     :implicit(stepper) => stepper.advance(@network, edit @latest.after.rises, @heating, seconds)
   }
