@@ -66,7 +66,7 @@ pub fn refusal_until(
     any time in 0..until { refusal(network.at(plate, time), step) == named }
   }
 
-  var tightest = refusal(network, step), time = plate.steady_until(0, until)
+  var tightest = refusal(network, step), time = plate.keeps_films_until(0, until)
   if time == until { return tightest }  // This saves copying the network.
 
   var later = copy network
@@ -83,7 +83,7 @@ pub fn refusal_until(
     spec since = time
     later.set_films(plate, time)
     tightest = tighter(tightest, refusal(later, step))
-    time = plate.steady_until(time, until)
+    time = plate.keeps_films_until(time, until)
   }
 
   tightest

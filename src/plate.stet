@@ -194,19 +194,19 @@ pub spec fn Plate.changes_film_at(self, time: Int) -> Bool {
 }
 
 // No film changes after `start` and before `end`, even to the same value.
-pub spec fn Plate.is_steady(self, start: Nanos, end: Nanos) -> Bool {
+pub spec fn Plate.keeps_films(self, start: Nanos, end: Nanos) -> Bool {
   every time in start + 1..end {
     not @changes_film_at(time) and identical(@films_at(time), @films_at(start))
   }
 }
 
 // When a film next changes, or `until` if none does before then.
-pub fn Plate.steady_until(self, now: Nanos, until: Nanos) -> Nanos {
+pub fn Plate.keeps_films_until(self, now: Nanos, until: Nanos) -> Nanos {
   require now < until
 
   claim now < result <= until
   claim result == until or @changes_film_at(result)
-  claim @is_steady(now, result)
+  claim @keeps_films(now, result)
 
   var end = until
   for boundary in @boundaries {

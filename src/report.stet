@@ -14,7 +14,7 @@ import ./study { Sample, Study }
 
 pub fn of(design: Design, study: Study) -> Text {
   var sections: List<Text> = [heading(design, study.steps)]
-  if study.single_step is some(stretch) { sections[0].add(warning(stretch)) }
+  if study.stretch_to_warn_of is some(stretch) { sections[0].add(warning(stretch)) }
   for watch in study.watches { sections.push(limit_report.of(design.plate, watch)) }
   if not design.probes.is_empty() { sections.push(probe_section(design, study.samples)) }
   for frame in study.frames { sections.push(heat_map.draw(design.plate, frame)) }

@@ -5,9 +5,10 @@ import ./frame { Frame, Step }
 import ./grid { Cell }
 import ./implicit
 import ./ledger { Ledger }
-import ./nanos { Interval, Nanos }
+import ./nanos { Nanos }
 import ./network { Contact, Network, are_in_order }
 import ./plate { ZoneId }
+import ./stretch { StretchEnd }
 import ./timetable { Switch }
 
 pub data StepTooLong { bound: StepBound }
@@ -18,7 +19,7 @@ type MethodState = explicit | implicit(implicit.Stepper)
 pub type Simulation {
   pub readonly design: read Design,
   network: Network,
-  steady_until: Interval,  // when the network's films change, or else the run ends
+  stretch_end: StretchEnd,  // for the latest step, or at first for the one to come
   method_state: MethodState,
   pub readonly latest: Step,       // At first, this begins and ends at time 0.
   heater_cells: List<List<Cell>>,  // by zone
@@ -49,11 +50,13 @@ pub type Simulation {
     identical(@design, old @design)
       and identical(@network.at(@design.plate, 0), (old @network).at(@design.plate, 0))
   }
-  // The network has the films that act until `steady_until`.
-  claim identical(@network, @network.at(@design.plate, @steady_until - 1))
-  claim @latest.after.time <= @steady_until <= @design.until
-  claim @design.plate.is_steady(@latest.after.time, @steady_until)
-  claim @steady_until == @design.until or @design.plate.changes_film_at(@steady_until)
+  // The network has the films that act until the stretch ends, and after that unless they change.
+  claim stretch.runs_to(@design, @latest.after.time, @stretch_end.time)
+  claim identical(@network, @network.at(@design.plate, @stretch_end.time - 1))
+  claim @design.plate.keeps_films(@latest.after.time, @stretch_end.time)
+  claim if @stretch_end.time < @design.until and not @stretch_end.changes_films {
+    identical(@network, @network.at(@design.plate, @stretch_end.time))
+  }
   claim if @design.method is :explicit {
     every time in 0..@design.until {
       if explicit.refusal(@network.at(@design.plate, time), @design.step) returns bound {
@@ -107,7 +110,7 @@ pub fn Simulation.new(design: Design) -> Simulation {
     from_outside: List.filled(design.plate.boundaries.size, 0.0),
     to_outside: List.filled(design.plate.boundaries.size, 0.0),
     network,
-    steady_until: design.plate.steady_until(0, design.until),
+    stretch_end: stretch.end_after(design, 0),
     method_state,
   }
 }
@@ -120,14 +123,21 @@ pub fn Simulation.step(edit self) {
   proved require @follows_timetable()
 
   claim identical(@latest.before, old @latest.after)
-  claim @now() == @design.timetable.step_end((old self).now(), @design.step, @steady_until)
+
+  // A step is as long as the design says, unless its stretch ends first. It passes no switch.
+  claim @latest.before.time < @now() == min(@latest.before.time + @design.step, @stretch_end.time)
+  claim stretch.runs_to(@design, @latest.before.time, @stretch_end.time)
+  claim every switch in @design.timetable.switches {
+    not (@latest.before.time < switch.time < @now())
+  }
+
   claim if @design.method is :explicit {
     seconds = nanos.seconds(@latest.length())
     explicit.is_step(@network, @latest.before.rises, @latest.after.rises, @heating, seconds)
   }
 
   // No step goes past a change, and it uses the films that are given for each moment in it.
-  claim @design.plate.is_steady(@latest.before.time, @now())
+  claim @design.plate.keeps_films(@latest.before.time, @now())
   claim every time in @latest.before.time..@now() {
     identical(@network, @network.at(@design.plate, time))
   }
@@ -144,8 +154,8 @@ pub fn Simulation.step(edit self) {
 
   @latest.before = @latest.after
   @switch_heaters()
-  if @now() == @steady_until { @change_films() }
-  end = @design.timetable.step_end(@now(), @design.step, @steady_until)
+  if @now() == @stretch_end.time { @start_stretch() }
+  end = min(@now() + @design.step, @stretch_end.time)
   seconds = nanos.seconds(end - @now())
   contact_flows = match edit @method_state {
     :explicit => explicit.advance(@network, edit @latest.after.rises, @heating, seconds)
@@ -156,10 +166,10 @@ pub fn Simulation.step(edit self) {
   @latest.after.time = end
 }
 
-fn Simulation.change_films(edit self) {
+fn Simulation.start_stretch(edit self) {
   now = @now()
-  @network.set_films(@design.plate, now)
-  @steady_until = @design.plate.steady_until(now, @design.until)
+  if @stretch_end.changes_films { @network.set_films(@design.plate, now) }
+  @stretch_end = stretch.end_after(@design, now)
 }
 
 fn Simulation.switch_heaters(edit self) {

@@ -9,6 +9,19 @@ fn finish(method: Method, statements: Str, rows: Str) -> (Frame, Ledger) {
   (simulation.latest.after, simulation.ledger())
 }
 
+test "steps stop at each switch and at the end, whatever order the switches came in" {
+  powers = ["H 1 at 25", "H 1 at 0", "H 1 at 99", "H 1 at 12", "J 1 at 25"].join("; power ")
+  run = "method {each(Method.all).name}; step 10; until 40"
+  design = Design.read(unit_text("heater J two of A; power {powers}; {run}", "H.J"))
+  var simulation = Simulation.new(design), ends = List<Int>()
+  while not simulation.is_finished() {
+    simulation.step()
+    ends.push(simulation.now() / nanos.per_second)
+  }
+
+  expect ends == [10, 12, 22, 25, 35, 40]
+}
+
 test "a pulse that falls between steps gives all of its energy, shared among the heater's cells" {
   (frame, ledger) =
     finish(each(Method.all), "power H 600 at 0.31; power H 0 at 0.32; step 0.25; until 1", "H.H")

@@ -1,7 +1,7 @@
 // Heaters' switches and films' changes divide a run into stretches, and no step leaves its own. So
 // once a stretch fits in one step, halving the step may change nothing, however wrong the answer.
 import ./design { Design }
-import ./nanos { Nanos }
+import ./nanos { Interval, Nanos }
 
 pub data Stretch { start: Nanos, end: Nanos } where start < end
 
@@ -14,11 +14,37 @@ spec fn is_divided_at(design: Design, time: Int) -> Bool {
     or any switch in design.timetable.switches { switch.time == time }
 }
 
-pub spec fn is_stretch(design: Design, start: Int, end: Int) -> Bool {
-  0 <= start < end <= design.until
-    and is_divided_at(design, start)
+// The stretch that goes on from `time` ends at `end`.
+pub spec fn runs_to(design: Design, time: Int, end: Int) -> Bool {
+  time <= end <= design.until
     and is_divided_at(design, end)
-    and every time in start + 1..end { not is_divided_at(design, time) }
+    and (every switch in design.timetable.switches { not (time < switch.time < end) })
+    and every between in time + 1..end { not design.plate.changes_film_at(between) }
+}
+
+pub spec fn is_stretch(design: Design, start: Int, end: Int) -> Bool {
+  0 <= start < end and is_divided_at(design, start) and runs_to(design, start, end)
+}
+
+// Where a stretch ends, and whether the run goes on from there with new films.
+pub data StretchEnd { time: Interval, changes_films: Bool }
+
+// A stretch ends at the next switch, the next change of film or the end of the run.
+pub fn end_after(design: Design, now: Nanos) -> StretchEnd {
+  require now < design.until
+
+  claim now < result.time and runs_to(design, now, result.time)
+  claim design.plate.keeps_films(now, result.time)
+  claim if result.time < design.until and not result.changes_films {
+    design.plate.keeps_films(now, result.time + 1)
+  }
+
+  films_end = design.plate.keeps_films_until(now, design.until)
+  if design.timetable.next_switch(now) is some(switch) and switch < films_end {
+    StretchEnd { time: switch, changes_films: false }
+  } else {
+    StretchEnd { time: films_end, changes_films: films_end < design.until }
+  }
 }
 
 // The warning names this stretch, a longer one, or an earlier one of the same length.
@@ -56,15 +82,9 @@ pub fn to_warn_of(design: Design) -> Stretch? {
       }
     }
 
-    steady_until = design.plate.steady_until(now, design.until)
-    next = design.timetable.step_end(now, nanos.longest, steady_until)
-    stretch = Stretch { start: now, end: next }
-
-    // A step of any length would stop at the next switch or change, and pass none.
-    prove is_stretch(design, now, next)
-
+    stretch = Stretch { start: now, end: end_after(design, now).time }
     if (longest?.length() else 0) < stretch.length() <= design.step { longest = stretch }
-    now = next
+    now = stretch.end
   }
 
   longest

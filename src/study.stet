@@ -14,7 +14,7 @@ pub data Sample { time: Nanos, temperatures: List<F64> }
 
 pub data Study {
   steps: Int,
-  single_step: Stretch?,  // the stretch to warn of
+  stretch_to_warn_of: Stretch?,
   samples: List<Sample>,
   frames: List<Frame>,
   watches: List<Watch>,
@@ -50,7 +50,7 @@ pub fn Study.run(design: Design) -> Study {
   }
 
   // An implicit run warns exactly when it took a whole stretch in one step, and names the longest.
-  claim if succeeds and result.single_step is some(named) {
+  claim if succeeds and result.stretch_to_warn_of is some(named) {
     design.method is :implicit
       and is_stretch(design, named.start, named.end)
       and has_step(result.history, named)
@@ -59,13 +59,13 @@ pub fn Study.run(design: Design) -> Study {
   claim if succeeds and design.method is :implicit {
     every step in result.history {
       if is_stretch(design, step.before.time, step.after.time) {
-        is_warned_of(step.before.time, step.after.time, result.single_step)
+        is_warned_of(step.before.time, step.after.time, result.stretch_to_warn_of)
       }
     }
   }
 
   var simulation = Simulation.new(design), steps = 0
-  single_step = stretch.to_warn_of(design)
+  stretch_to_warn_of = stretch.to_warn_of(design)
   var samples = List<Sample>(), frames = List<Frame>()
   var watches =
     design.limits.map(limit => Watch.new(limit, design.plate.start, design.plate.cells.size))
@@ -76,7 +76,7 @@ pub fn Study.run(design: Design) -> Study {
       and frame.follow_on(Frame.first(design.plate), history + [simulation.latest])
 
     // The run either hasn't entered the stretch that's named, or has crossed it in one step.
-    invariant if single_step is some(named) {
+    invariant if stretch_to_warn_of is some(named) {
       simulation.now() <= named.start or has_step(history + [simulation.latest], named)
     }
 
@@ -92,7 +92,7 @@ pub fn Study.run(design: Design) -> Study {
 
   Study {
     steps,
-    single_step,
+    stretch_to_warn_of,
     samples,
     frames,
     watches,

@@ -1,5 +1,5 @@
-// When the heaters switch, and so where steps have to end.
-import ./nanos { Interval, Nanos }
+// When the heaters switch.
+import ./nanos { Nanos }
 import ./plate { ZoneId }
 
 // Even in a nanosecond, the weakest heater warms the heaviest plate by far more than the faintest
@@ -41,27 +41,20 @@ pub fn Timetable.switches_at(self, time: Nanos) -> [Switch] {
   rest[..rest.partition_point(switch => switch.time == time)]
 }
 
-// A step is cut short by a switch, so every heater's power is steady throughout it.
-pub fn Timetable.step_end(self, now: Nanos, step: Interval, until: Nanos) -> Nanos {
-  require now < until
-
-  claim now < result <= min(now + step, until)
-  claim every switch in @switches { not (now < switch.time < result) }
-  claim result == min(now + step, until) or any switch in @switches { switch.time == result }
-
-  end = min(now + step, until)
-  next = @switches.get(@switches.partition_point(switch => switch.time <= now)) else return end
-  min(end, next.time)
-}
-
-test "steps stop at each switch and at the end, whatever order the switches came in" {
-  timetable = Timetable.of([25, 0, 99, 12, 25].map(time => Switch { time, heater: 0, watts: 1.0 }))
-  var now = 0, ends = List<Int>()
-  while now < 40 {
-    now = timetable.step_end(now, 10, 40)
-    ends.push(now)
+pub fn Timetable.next_switch(self, time: Nanos) -> Nanos? {
+  claim if result is some(next) {
+    time < next and any switch in @switches { switch.time == next }
   }
 
-  expect ends == [10, 12, 22, 25, 35, 40]
+  claim every switch in @switches {
+    if time < switch.time { result is some(next) and next <= switch.time }
+  }
+
+  @switches.get(@switches.partition_point(switch => switch.time <= time))?.time
+}
+
+test "switches are found by their times, whatever order they came in" {
+  timetable = Timetable.of([25, 0, 99, 12, 25].map(time => Switch { time, heater: 0, watts: 1.0 }))
+  expect [0, 10, 12, 25, 99].map(time => timetable.next_switch(time)) == [12, 12, 25, 99, none]
   expect [0, 10, 25].map(time => timetable.switches_at(time).size) == [1, 0, 2]
 }
