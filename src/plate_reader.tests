@@ -163,6 +163,29 @@ test "a cooled rim doesn't give an edge of cutouts anything to act on" {
     == "line 9: the right side has only cutouts, so this edge would do nothing"
 }
 
+test "of several mistakes, an edge's is first, and a face or rim that does nothing is last" {
+  (statements, start, reported) = each(
+    ("edge right held 5; edge north held 5", "20", "line 8: the right side has only cutouts"),
+    ("edge north held 5; edge right held 5", "20", "line 8: 'north' isn't left"),
+    ("edge right insulated; edge right held 5", "20", "line 9: the right edge is given twice"),
+    ("edge north held -300", "20", "line 8: -300 isn't a temperature"),
+    ("face top held 5; edge right held 5", "20", "line 9: the right side has only cutouts"),
+    ("rim x held 5; face top held 5", "20", "line 8: 'x' isn't a cutout's letter"),
+    ("edge right held 5", "hot", "line 8: the right side has only cutouts"),
+    ("rim x held 5", "hot", "line 8: 'x' isn't a cutout's letter"),
+    ("face back held 5 in B; rim x held 5", "20", "line 9: 'x' isn't a cutout's letter"),
+    ("face back held 5 in B", "hot", "line 3: 'hot' isn't a number"),
+    ("face back held 5 in B; face front held 5 in B", "20", "line 8: the back face in B covers no"),
+  )
+  text = unit_text(statements, "A.").replace("start 20", "start {start}")
+  _ = read_plate(Sheet.read(text)) catch mistake {
+    expect mistake.describe().starts_with(reported)
+    return
+  }
+
+  panic("the plate wasn't refused")
+}
+
 test "a film can change on an edge, a face or a rim, and a face's letters come last" {
   (place, scope) = each(("edge left", ""), ("face back", ""), ("face back", "in H"), ("rim .", ""))
   plate = unit_plate("{place} air 25 film 10 then 60 at 1e-9 then 60 at 1e9 {scope}", "AH.")
