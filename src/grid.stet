@@ -21,6 +21,16 @@ pub fn Grid.is_on(self, side: Side, cell: Cell) -> Bool {
   }
 }
 
+pub fn Grid.first_on(self, side: Side) -> Cell {
+  claim every cell in 0..result { not @is_on(side, cell) }
+
+  match side {
+    :left | :top => 0
+    :right => @columns - 1
+    :bottom => @cell_at(@rows - 1, 0)
+  }
+}
+
 pub spec fn Grid.are_neighbors(self, a: Cell, b: Cell) -> Bool {
   (a / @columns - b / @columns).abs() + (a % @columns - b % @columns).abs() == 1
 }
@@ -51,6 +61,27 @@ pub fn Grid.beyond(self, side: Side, cell: Cell) -> Cell? {
   }
 }
 
+spec fn opposite(side: Side) -> Side {
+  match side {
+    :left => :right
+    :right => :left
+    :top => :bottom
+    :bottom => :top
+  }
+}
+
+pub proof fn neighbors_are_mutual(grid: Grid, cell_count: Size) {
+  require cell_count == grid.rows * grid.columns
+
+  claim every cell in 0..cell_count {
+    every side: Side {
+      if grid.beyond(side, cell) is some(other) {
+        other < cell_count and grid.beyond(opposite(side), other) == cell
+      }
+    }
+  }
+}
+
 // The name that people see, such as r3c12 for row 3, column 12. Both count from 1.
 pub fn Grid.name_of(self, cell: Cell) -> Text { "r{@row_of(cell) + 1}c{@column_of(cell) + 1}" }
 
@@ -72,6 +103,7 @@ test "neighbors don't wrap around the map" {
   grid = Grid { rows: 2, columns: 3 }
   expect grid.right_of(1) == 2 and grid.right_of(2) is none
   expect grid.below(2) == 5 and grid.below(3) is none
+  expect Side.all.map(side => grid.first_on(side)) == [0, 2, 0, 3]
   expect Side.all.map(side => grid.beyond(side, 2)) == [1, none, none, 5]
   expect Side.all.map(side => grid.beyond(side, 3)) == [none, 4, 0, none]
 }

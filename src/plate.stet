@@ -59,11 +59,16 @@ pub fn Place.describe(self) -> Text {
   }
 }
 
-// What one statement says of the plate's outside. Its name is for the ledger, as in "left edge".
-pub data Boundary { name: Text, places: List<Place>, condition: Condition }
+// What one statement says of the plate's outside.
+pub data Boundary {
+  name: Text,  // for the ledger, as in "left edge"
+  places: List<Place>,
+  condition: Condition,
+  line: Int? = none,  // An edge that's insulated by default has none.
+}
 
-pub fn Boundary.of(place: Place, condition: Condition) -> Boundary {
-  Boundary { name: place.describe(), places: [place], condition }
+pub fn Boundary.of(place: Place, condition: Condition, line: Int?) -> Boundary {
+  Boundary { name: place.describe(), places: [place], condition, line }
 }
 
 // A position in a plate's `boundaries`. It's narrow to keep contacts small, as each step reads
@@ -149,7 +154,8 @@ pub fn Plate.boundary_at(self, cell: Cell, surface: Surface) -> BoundaryId? {
   }
 }
 
-fn Plate.boundary_for(self, place: Place) -> BoundaryId? {
+// The boundary whose statement names this place, if any does.
+pub fn Plate.boundary_for(self, place: Place) -> BoundaryId? {
   u32(try @boundaries.find_where(boundary => boundary.places.has(place)))
 }
 
@@ -157,20 +163,6 @@ pub spec fn Plate.covers_a_cell(self, boundary: Boundary) -> Bool {
   any cell in 0..@cells.size {
     any surface in surfaces { @covers(boundary, cell, surface) }
   }
-}
-
-pub fn Plate.boundaries_in_use(self) -> List<Bool> {
-  claim result.size == @boundaries.size
-  claim every id, boundary in @boundaries { result[id] == @covers_a_cell(boundary) }
-
-  var is_used = List.filled(@boundaries.size, false)
-  for cell in 0..@cells.size {
-    for surface in surfaces {
-      if @boundary_at(cell, surface) is some(id) { is_used[id] = true }
-    }
-  }
-
-  is_used
 }
 
 // Each boundary's film at that time. Only air has one.

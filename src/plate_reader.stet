@@ -1,10 +1,11 @@
 // Reads the statements that describe the part itself, and its map.
 import ./films { Change, Films }
 import ./grid { Grid, Side }
+import ./idle { is_idle }
 import ./nanos { Interval, Nanos }
 import ./plate {
   Boundary, Celsius, Condition, Content, Face, Material, Place, Plate, Positive, Zone,
-  have_own_places, surfaces,
+  have_own_places,
 }
 import ./sheet { MapRow, Mistake, Sheet, Statement }
 
@@ -21,28 +22,20 @@ pub fn read_plate(sheet: Sheet) -> Plate {
   start = sheet.one(:start)
   legend = read_legend(sheet)
   (grid, cells) = read_map(sheet.map, legend)
-  faces_and_rims = sheet.all_of([:face, :rim])
-  plate = Plate {
+  bare = Plate {
     grid,
     cell_width,
     cell_height,
     thickness: positive(thickness, thickness.only_word()),
     zones: legend.zones,
     cells,
-    boundaries: read_edges(sheet, grid, cells) + read_faces_and_rims(faces_and_rims, legend),
-    start: celsius(start, start.only_word()),
+    boundaries: [],
+    start: 0.0,  // It's read below, since a mistake in a boundary is reported first.
   }
 
-  // `read_edges` has already refused any edge that would do nothing.
-  prove every id in 0..plate.boundaries.size - faces_and_rims.size {
-    edge = plate.boundaries[id]
-    edge.condition is :insulated
-      or (edge.places is [:edge(side)]
-        and surfaces.has(:side(side))
-        and any cell in 0..plate.cells.size { plate.covers(edge, cell, :side(side)) })
-  }
-
-  refuse_idle(plate, faces_and_rims)
+  boundaries = in_ledger_order(read_boundaries(sheet, legend, bare))
+  plate = Plate { ..bare, boundaries, start: celsius(start, start.only_word()) }
+  refuse_idle(plate, plate.boundaries)
   plate
 }
 
@@ -178,62 +171,76 @@ fn read_films(statement: Statement, first: Str, rest: [Text]) -> Films {
   films
 }
 
-fn read_edges(sheet: Sheet, grid: Grid, cells: [Content]) -> List<Boundary> {
-  claim if succeeds {
-    every boundary in result {
-      boundary.condition is :insulated
-        or (boundary.places is [:edge(side)]
-          and any cell, content in cells { content is :solid(_) and grid.is_on(side, cell) })
-    }
-  }
-
-  var conditions = [Condition.insulated; 4], given = Set<Side>()
-  for statement in sheet.all(:edge) {
-    [name, ..] = statement.words else fail statement.wrong_form()
-    condition = read_condition(statement, statement.words[1..])
-    side =
-      Side.from_name(name) else fail statement.mistake("'{name}' isn't left, right, top or bottom")
-    if given.has(side) { fail statement.mistake("the {name} edge is given twice") }
-    if condition is not :insulated and not has_solid_on(side, grid, cells) {
-      fail statement.mistake("the {name} side has only cutouts, so this edge would do nothing")
-    }
-
-    given.add(side)
-    conditions[Int(side)] = condition
-  }
-
-  Side.all.map(side => Boundary.of(:edge(side), conditions[Int(side)]))
-}
-
-fn has_solid_on(side: Side, grid: Grid, cells: [Content]) -> Bool {
-  for cell, content in cells {
-    if content is :solid(_) and grid.is_on(side, cell) { return true }
-  }
-
-  false
-}
-
-fn read_faces_and_rims(statements: [Statement], legend: Legend) -> List<Boundary> {
-  claim if succeeds { result.size == statements.size and have_own_places(result) }
+// Reads the edges, and then the faces and rims. `bare` is the plate without any of them.
+fn read_boundaries(sheet: Sheet, legend: Legend, bare: Plate) -> List<Boundary> {
+  claim if succeeds { have_own_places(result) }
 
   var boundaries = List<Boundary>()
-  for statement in statements {
-    boundary = if statement.keyword is :face {
-      read_face(statement, legend)
-    } else {
-      read_rim(statement, legend)
+  for statement in sheet.all(:edge) + sheet.all_of([:face, :rim]) {
+    invariant have_own_places(boundaries)
+
+    boundary = match statement.keyword {
+      :edge => read_edge(statement)
+      :face => read_face(statement, legend)
+      else => read_rim(statement, legend)
     }
 
-    for place in boundary.places {
-      if boundaries.any(earlier => earlier.places.has(place)) {
-        fail statement.mistake("the {place.describe()} is given twice")
-      }
-    }
-
+    refuse_repeated(boundary, boundaries)
     boundaries.push(boundary)
+
+    // An idle edge is reported before any later mistake. The rest wait for the whole plate, since a
+    // later face can take an earlier one's cells.
+    if statement.keyword is :edge { refuse_idle(bare, boundaries.last_items(1)) }
   }
 
   boundaries
+}
+
+fn refuse_repeated(boundary: Boundary, earlier: [Boundary]) {
+  claim if succeeds {
+    every other in earlier { boundary.places.all(place => not other.places.has(place)) }
+  }
+
+  for place in boundary.places {
+    if earlier.any(other => other.places.has(place)) {
+      fail Mistake { line: boundary.line, message: "the {place.describe()} is given twice" }
+    }
+  }
+}
+
+fn refuse_idle(plate: Plate, boundaries: [Boundary]) {
+  claim fails == any boundary in boundaries { is_idle(plate, boundary) }
+
+  at = idle.find(plate, boundaries) else return
+  boundary = boundaries[at]
+  message = match boundary.places {
+    [:edge(side)] => "the {side.name} side has only cutouts, so this edge would do nothing"
+    else => "the {boundary.name} covers no cell, so this line would do nothing"
+  }
+
+  fail Mistake { line: boundary.line, message }
+}
+
+// All four edges, which are insulated unless they're given, and then the faces and rims.
+fn in_ledger_order(take given: List<Boundary>) -> List<Boundary> {
+  var ordered = Side.all.map(side => Boundary.of(:edge(side), :insulated, none))
+  for boundary in take given {
+    if boundary.places is [:edge(side)] {
+      ordered[Int(side)] = boundary
+    } else {
+      ordered.push(boundary)
+    }
+  }
+
+  ordered
+}
+
+fn read_edge(statement: Statement) -> Boundary {
+  [name, ..] = statement.words else fail statement.wrong_form()
+  condition = read_condition(statement, statement.words[1..])
+  side =
+    Side.from_name(name) else fail statement.mistake("'{name}' isn't left, right, top or bottom")
+  Boundary.of(:edge(side), condition, statement.line)
 }
 
 fn read_face(statement: Statement, legend: Legend) -> Boundary {
@@ -241,8 +248,8 @@ fn read_face(statement: Statement, legend: Legend) -> Boundary {
   [name, _, ..] = words else fail statement.wrong_form()
   face = Face.from_name(name) else fail statement.mistake("'{name}' isn't front or back")
   whole = Place.face(face)
-  ["in", letters] =
-    words.last_items(2) else return Boundary.of(whole, read_condition(statement, words[1..]))
+  ["in", letters] = words.last_items(2)
+    else return Boundary.of(whole, read_condition(statement, words[1..]), statement.line)
 
   condition = read_condition(statement, words[1..words.size - 2])
   var places = List<Place>()
@@ -254,7 +261,7 @@ fn read_face(statement: Statement, legend: Legend) -> Boundary {
     places.push_unique(:face_in(face, letter))
   }
 
-  Boundary { name: "{whole.describe()} in {letters}", places, condition }
+  Boundary { name: "{whole.describe()} in {letters}", places, condition, line: statement.line }
 }
 
 fn read_rim(statement: Statement, legend: Legend) -> Boundary {
@@ -265,26 +272,5 @@ fn read_rim(statement: Statement, legend: Legend) -> Boundary {
     fail statement.mistake("'{letter}' isn't a cutout's letter")
   }
 
-  Boundary.of(:rim(letter), condition)
-}
-
-// The statements are those of the plate's last boundaries.
-fn refuse_idle(plate: Plate, statements: [Statement]) {
-  claim if succeeds {
-    every id, boundary in plate.boundaries {
-      id < plate.boundaries.size - statements.size
-        or boundary.condition is :insulated
-        or plate.covers_a_cell(boundary)
-    }
-  }
-
-  if statements.is_empty() { return }  // This saves a pass over the map.
-  is_used = plate.boundaries_in_use()
-  for at, statement in statements {
-    id = plate.boundaries.size - statements.size + at
-    boundary = plate.boundaries[id]
-    if boundary.condition is not :insulated and not is_used[id] {
-      fail statement.mistake("the {boundary.name} covers no cell, so this line would do nothing")
-    }
-  }
+  Boundary.of(:rim(letter), condition, statement.line)
 }

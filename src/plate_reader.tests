@@ -28,9 +28,14 @@ test "a plate is read, whatever the order of its statements" {
     ],
     cells: [:solid(0), :solid(1), :cutout('.'), :solid(0), :solid(0), :solid(0)],
     boundaries: [
-      Boundary { name: "left edge", places: [:edge(:left)], condition: :held(10.0) },
+      Boundary { name: "left edge", places: [:edge(:left)], condition: :held(10.0), line: 7 },
       Boundary { name: "right edge", places: [:edge(:right)], condition: :insulated },
-      Boundary { name: "top edge", places: [:edge(:top)], condition: :air(25.0, Films.new(30.0)) },
+      Boundary {
+        name: "top edge",
+        places: [:edge(:top)],
+        condition: :air(25.0, Films.new(30.0)),
+        line: 8,
+      },
       Boundary { name: "bottom edge", places: [:edge(:bottom)], condition: :insulated },
     ],
     start: -5.0,
