@@ -50,13 +50,9 @@ pub type Simulation {
     identical(@design, old @design)
       and identical(@network.at(@design.plate, 0), (old @network).at(@design.plate, 0))
   }
-  // The network has the films that act until the stretch ends, and after that unless they change.
-  claim stretch.runs_to(@design, @latest.after.time, @stretch_end.time)
-  claim identical(@network, @network.at(@design.plate, @stretch_end.time - 1))
-  claim @design.plate.keeps_films(@latest.after.time, @stretch_end.time)
-  claim if @stretch_end.time < @design.until and not @stretch_end.changes_films {
-    identical(@network, @network.at(@design.plate, @stretch_end.time))
-  }
+  // The network has the films of the present stretch.
+  claim @stretch_end.is_right_at(@design, @latest.after.time)
+  claim identical(@network, @network.at(@design.plate, @stretch_end.films_end - 1))
   claim if @design.method is :explicit {
     every time in 0..@design.until {
       if explicit.refusal(@network.at(@design.plate, time), @design.step) returns bound {
@@ -110,7 +106,7 @@ pub fn Simulation.new(design: Design) -> Simulation {
     from_outside: List.filled(design.plate.boundaries.size, 0.0),
     to_outside: List.filled(design.plate.boundaries.size, 0.0),
     network,
-    stretch_end: stretch.end_after(design, 0),
+    stretch_end: stretch.end_after(design, none),
     method_state,
   }
 }
@@ -167,9 +163,11 @@ pub fn Simulation.step(edit self) {
 }
 
 fn Simulation.start_stretch(edit self) {
+  proved require @now() == @stretch_end.time
+
   now = @now()
-  if @stretch_end.changes_films { @network.set_films(@design.plate, now) }
-  @stretch_end = stretch.end_after(@design, now)
+  if now == @stretch_end.films_end { @network.set_films(@design.plate, now) }
+  @stretch_end = stretch.end_after(@design, @stretch_end)
 }
 
 fn Simulation.switch_heaters(edit self) {

@@ -26,25 +26,35 @@ pub spec fn is_stretch(design: Design, start: Int, end: Int) -> Bool {
   0 <= start < end and is_divided_at(design, start) and runs_to(design, start, end)
 }
 
-// Where a stretch ends, and whether the run goes on from there with new films.
-pub data StretchEnd { time: Interval, changes_films: Bool }
+// Where a stretch ends, and where its films do: at their next change, or else with the run. Finding
+// that takes a pass over the boundaries, so it's carried along from one switch to the next.
+pub data StretchEnd { time: Interval, films_end: Interval } where time <= films_end
 
-// A stretch ends at the next switch, the next change of film or the end of the run.
-pub fn end_after(design: Design, now: Nanos) -> StretchEnd {
-  require now < design.until
+pub spec fn StretchEnd.is_right_at(self, design: Design, now: Nanos) -> Bool {
+  runs_to(design, now, @time)
+    and @films_end <= design.until
+    and design.plate.keeps_films(now, @films_end)
+    and (@films_end == design.until or design.plate.changes_film_at(@films_end))
+}
 
-  claim now < result.time and runs_to(design, now, result.time)
-  claim design.plate.keeps_films(now, result.time)
-  claim if result.time < design.until and not result.changes_films {
-    design.plate.keeps_films(now, result.time + 1)
-  }
+// A stretch ends at the next switch, the next change of film or the end of the run. `previous` is
+// the end of the stretch before it, if there was one.
+pub fn end_after(design: Design, previous: StretchEnd?) -> StretchEnd {
+  spec start = previous?.time else 0
+  require (previous?.time else 0) < design.until
+  proved require if previous is some(end) { end.is_right_at(design, end.time) }
 
-  films_end = design.plate.keeps_films_until(now, design.until)
-  if design.timetable.next_switch(now) is some(switch) and switch < films_end {
-    StretchEnd { time: switch, changes_films: false }
+  claim start < result.time and result.is_right_at(design, start)
+  claim if previous is some(end) and start < end.films_end { result.films_end == end.films_end }
+
+  now = previous?.time else 0
+  films_end = if previous is some(end) and now < end.films_end {
+    end.films_end
   } else {
-    StretchEnd { time: films_end, changes_films: films_end < design.until }
+    design.plate.keeps_films_until(now, design.until)
   }
+
+  StretchEnd { time: min(design.timetable.next_switch(now) else films_end, films_end), films_end }
 }
 
 // The warning names this stretch, a longer one, or an earlier one of the same length.
@@ -71,9 +81,11 @@ pub fn to_warn_of(design: Design) -> Stretch? {
 
   if design.method is :explicit { return none }
 
-  var longest: Stretch? = none, now: Nanos = 0
+  var longest: Stretch? = none, previous: StretchEnd? = none, now: Nanos = 0
   while now < design.until {
     invariant is_divided_at(design, now) and (longest?.end else 0) <= now
+    invariant now == (previous?.time else 0)
+      and if previous is some(end) { end.is_right_at(design, now) }
 
     // Of the stretches so far that fit in a step, none should be named in place of `longest`.
     invariant every start in 0..now {
@@ -82,9 +94,10 @@ pub fn to_warn_of(design: Design) -> Stretch? {
       }
     }
 
-    stretch = Stretch { start: now, end: end_after(design, now).time }
+    end = end_after(design, previous)
+    stretch = Stretch { start: now, end: end.time }
     if (longest?.length() else 0) < stretch.length() <= design.step { longest = stretch }
-    now = stretch.end
+    (previous, now) = (end, end.time)
   }
 
   longest
