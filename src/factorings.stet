@@ -36,14 +36,13 @@ pub fn Factorings.get_or_make(
   factor: fn() -> Factors,
 ) -> edit Factors {
   found = @kept.find_last_where(each => each.seconds == seconds and each.films == films)
-  factoring = if found is some(at) {
-    @kept.remove(at)
+  if found is some(position) {
+    for at in position + 1..@kept.size { @kept.swap(at - 1, at) }
   } else {
     // The oldest goes first, so that its memory can be used again.
     if @kept.size == @room { _ = @kept.remove(0) }
-    Factoring { seconds, films, factors: factor() }
+    @kept.push(Factoring { seconds, films, factors: factor() })
   }
 
-  @kept.push(factoring)
   @kept[@kept.size - 1].factors
 }

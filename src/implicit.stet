@@ -45,7 +45,8 @@ pub fn Stepper.advance(
   equations.contact_flows(before, rises)
 }
 
-// One step's equations, factored and ready to solve.
+// One step's equations, factored and ready to solve. Its methods are inline, since the calls alone
+// would make a small plate's steps 5% slower.
 type Equations {
   solver: read Solver,
   factors: read Factors,
@@ -55,7 +56,7 @@ type Equations {
 }
 
 // Replaces each rise with how far above `base` it is when the step ends.
-fn Equations.solve_above(self, base: F64, edit rises: [F64]) {
+inline fn Equations.solve_above(self, base: F64, edit rises: [F64]) {
   claim every cell in 0..rises.size {
     @solver.has(cell)
       or @network.has_node(cell)
@@ -80,7 +81,7 @@ fn Equations.solve_above(self, base: F64, edit rises: [F64]) {
 // When a cell is almost at its contact's temperature, their difference is largely rounding, which a
 // long step would multiply into a visible amount of energy. So the step is solved again, measured
 // from that temperature, and then the difference keeps all of its digits.
-fn Equations.contact_flows(self, before: [F64], after: [F64]) -> List<F64> {
+inline fn Equations.contact_flows(self, before: [F64], after: [F64]) -> List<F64> {
   var flows = @network.contacts.map(contact => contact.inflow(after))
   for base in bases_to_measure_from(@network.contacts, after) {
     var above = copy before
