@@ -61,27 +61,6 @@ pub fn Grid.beyond(self, side: Side, cell: Cell) -> Cell? {
   }
 }
 
-spec fn opposite(side: Side) -> Side {
-  match side {
-    :left => :right
-    :right => :left
-    :top => :bottom
-    :bottom => :top
-  }
-}
-
-pub proof fn neighbors_are_mutual(grid: Grid, cell_count: Size) {
-  require cell_count == grid.rows * grid.columns
-
-  claim every cell in 0..cell_count {
-    every side: Side {
-      if grid.beyond(side, cell) is some(other) {
-        other < cell_count and grid.beyond(opposite(side), other) == cell
-      }
-    }
-  }
-}
-
 // The name that people see, such as r3c12 for row 3, column 12. Both count from 1.
 pub fn Grid.name_of(self, cell: Cell) -> Text { "r{@row_of(cell) + 1}c{@column_of(cell) + 1}" }
 

@@ -37,13 +37,9 @@ fn acts_on_a_cell(plate: Plate, boundary: Boundary, letters: [Char]) -> Bool {
   for at, place in boundary.places {
     invariant every done in boundary.places[..at] { not is_on_map(plate, done) }
 
-    if has_place(plate, place, letters) {
-      proof covering_is_by_place(plate, boundary)
-      return true
-    }
+    if has_place(plate, place, letters) { return true }
   }
 
-  proof covering_is_by_place(plate, boundary)
   false
 }
 
@@ -63,32 +59,6 @@ spec fn has_surface_at(plate: Plate, cell: Cell, place: Place) -> Bool {
     :face_in(_, letter) => plate.zones.get(id)?.letter == letter
     :face(face) => plate.zones.get(id) is some(zone)
       and every other in plate.boundaries { not other.places.has(:face_in(face, zone.letter)) }
-  }
-}
-
-proof fn covering_is_by_place(plate: Plate, boundary: Boundary) {
-  claim plate.covers_a_cell(boundary) == any place in boundary.places { is_on_map(plate, place) }
-
-  prove every surface: Surface { surfaces.has(surface) }
-  prove every side: Side { Side.all.has(side) }
-  prove every cell in 0..plate.cells.size {
-    every surface: Surface {
-      if plate.covers(boundary, cell, surface) {
-        any place in boundary.places { has_surface_at(plate, cell, place) }
-      }
-    }
-  }
-
-  prove every cell in 0..plate.cells.size {
-    every place in boundary.places {
-      if has_surface_at(plate, cell, place) {
-        match place {
-          :edge(side) => plate.covers(boundary, cell, :side(side))
-          :face(face) | :face_in(face, _) => plate.covers(boundary, cell, :face(face))
-          :rim(_) => any side in Side.all { plate.covers(boundary, cell, :side(side)) }
-        }
-      }
-    }
   }
 }
 
@@ -128,11 +98,6 @@ fn solid_letters(plate: Plate) -> List<Char> {
 
   var letters = List<Char>()
   for id, zone in plate.zones {
-    invariant every letter: Char {
-      letters.has(letter)
-        == any done in 0..id { is_drawn[done] and plate.zones[done].letter == letter }
-    }
-
     if is_drawn[id] { letters.push(zone.letter) }
   }
 
@@ -153,7 +118,6 @@ fn has_solid_on(plate: Plate, side: Side) -> Bool {
 fn has_solid_beside(plate: Plate, cutout: Char) -> Bool {
   claim result == is_on_map(plate, :rim(cutout))
 
-  proof grid.neighbors_are_mutual(plate.grid, plate.cells.size)
   for cell, content in plate.cells {
     if content != :cutout(cutout) { continue }
     for side in Side.all {

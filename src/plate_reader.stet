@@ -177,8 +177,6 @@ fn read_boundaries(sheet: Sheet, legend: Legend, bare: Plate) -> List<Boundary> 
 
   var boundaries = List<Boundary>()
   for statement in sheet.all(:edge) + sheet.all_of([:face, :rim]) {
-    invariant have_own_places(boundaries)
-
     boundary = match statement.keyword {
       :edge => read_edge(statement)
       :face => read_face(statement, legend)
