@@ -1,19 +1,14 @@
 # Heat Across a Plate
 
-Steps heat through a flat part that's drawn as a map of letters, by an explicit or an implicit
-finite-volume method. It prints when and where each temperature limit is first crossed, the
-overheated regions, probe histories, text heat maps, and a ledger of energy added, stored and lost.
+This command tells you whether a flat part will overheat, and if so, when and where. You draw the part
+as a map of letters, and say how it's heated and cooled and which temperatures it mustn't pass. The
+program then steps heat through it, by an explicit or an implicit finite-volume method.
 
-    stet build
-    tmp/main examples/bracket.plate
-    tmp/main examples/bracket.plate --method implicit --step 1
+## A first run
 
-`-` as the file reads standard input. The exit code is 0 after a run, whether or not a limit was
-crossed, 1 for a design or a step that's refused, 2 for a wrong command line or a file that can't be
-read, and 3 if output was lost.
+This design is in examples/strip.plate. The chip is on for 40 seconds, and the glue mustn't pass 85 C.
 
-## A design
-
+    # A 60 x 30 x 2 mm copper strip with a hole. A chip heats one end, and air cools the other.
     cell 0.01
     thickness 0.002
     start 20
@@ -26,16 +21,98 @@ read, and 3 if output was lost.
     method explicit
     step 0.2
     until 60
-    limit glue 70
+    limit glue 85
     probe tip r2c6
+    sample every 20
     map
     CCCCCC
     HC..CC
     CCCCCC
 
+Build the program, and run it on that file:
+
+    stet build
+    tmp/main examples/strip.plate
+
+It prints this report:
+
+    A plate of 3 rows and 6 columns, run for 60 s in 300 explicit steps
+
+    Limit glue (85 C): first crossed at 36.162 s in r2c1 (chip)
+      Peak of 90.18 C at 40 s in r2c1 (chip)
+      Overheated after the step that crossed it, at 36.2 s:
+        region 1, 1 cell
+          r2c1
+      Overheated most widely, at 40.2 s:
+        region 1, 3 cells
+          r1c1 r2c1 r3c1
+
+    Probes (C)
+      time (s)    tip
+                 r2c6
+             0  20.00
+            20  37.90
+            40  64.71
+            60  73.60
+
+    Heat map at 60 s: 73.60 to 74.10 C, hottest at r2c1 (chip)
+         1
+      1 |@@#+:.|
+      2 |@@  :.|
+      3 |@@#+:.|
+      from [.] 73.60  [:] 73.65  [-] 73.71  [=] 73.77  [+] 73.82
+           [*] 73.88  [#] 73.94  [%] 73.99  [@] 74.05
+
+    Energy (J)
+      added                       600
+        by chip                   600
+      stored                 594.6369
+        in copper            557.3095
+        in chip              37.32739
+      lost                   5.363114
+        at the right edge    5.363114
+      added - stored - lost  -1.8e-14
+
+To try another method or step without editing the design, add options such as
+`--method implicit --step 1`. If the file is `-`, the design is read from standard input.
+
+The exit code is 0 after a run, whether or not a limit was crossed. It's 1 for a design or a step
+that's refused, 2 for a wrong command line or a file that can't be read, and 3 if output was lost.
+
+## Reading the results
+
+Each limit says when and where it was first crossed, and how hot its cells got. Here the chip passes
+85 C after 36 seconds, in `r2c1`. That's the cell in row 2 and column 1, counting from the top left.
+
+A limit that's crossed lists its overheated regions after the step that crossed it, and again when
+the most cells were over, if that's later. If those lists leave out a cell that was ever over, a last
+one, `Overheated at any time:`, has all the cells that ever were.
+
+- Every limit is a highest temperature.
+- Limits are checked at the centers of cells, so a surface can be hotter. A limit doesn't see a held
+  edge, face or rim. With one of those held at 105, a limit of 100 may be "never crossed".
+- A limit with `in LETTERS` is for the cells drawn with those letters. A heater counts only if its own
+  letter is given, whatever it's made of.
+- A crossing's time is rounded to the third digit of its step's length, or to a second if that's
+  finer, but never out of that step. Shorten the step for a finer one.
+
+The probes' table follows chosen cells through the run. A heat map draws the whole plate at one time,
+and its key gives the temperature at which each symbol starts.
+
+The ledger, under `Energy (J)`, says where the heat came from and where it went. Each held or cooled
+statement has its own lines, such as `at the right edge` or `at the back face in H`, unless they would
+be zero. The last line shows what rounding has left over.
+
+**A run can say "never crossed" and be wrong** if its step is too coarse, or if it cools a round or
+slanting rim. Read "Choosing a step" and "Cooling faces and rims" before you rely on one.
+
+## Writing a design
+
 Statements come in any order, and the map comes last. Units are meters, seconds, watts, kilograms
-and degrees Celsius. `r2c6` is the cell in row 2 and column 6, counting from 1 at the top left. A
-letter is any visible ASCII character but `#`.
+and degrees Celsius. A letter is any visible ASCII character but `#`.
+
+Heat passes between cells that share a side. Cells that meet only at a corner exchange no heat, so
+draw a slanting strut as a staircase whose cells share sides.
 
 `#` starts a comment. In the lines after `map`, it has to begin the line or follow a space or tab,
 and also have a space or tab after it. Any other `#` there is refused, unless it's inside a comment.
@@ -57,7 +134,7 @@ and also have a space or tab after it. Any other `#` there is refused, unless it
 | `method explicit` or `method implicit` | Forward or backward Euler. Required. |
 | `step SECONDS`, `until SECONDS` | The longest step, and when the run ends. Required. |
 | `limit NAME TEMPERATURE [in LETTERS]` | A highest temperature, for the whole plate or for cells drawn with those letters, as in `in CH`. |
-| `probe NAME CELL` | Prints that cell's history. |
+| `probe NAME CELL` | Prints the history of a cell, such as `r2c6`. |
 | `sample every SECONDS` | How often probes are read. By default, a tenth of the run. |
 | `heatmap at SECONDS` | Draws the plate at that time. With none, it's drawn at the end. |
 
@@ -68,7 +145,8 @@ given twice.
 
 ## Choosing a step
 
-The implicit method takes a step of any length, but either method's error grows with the step.
+The explicit method refuses a step that's too long for any cell, and says which cell and what it
+allows. The implicit method takes a step of any length. Either method's error grows with the step.
 
 Heaters' switches and films' changes before the end, even to the same value, divide a run into
 *stretches*, and a step is cut short where its stretch ends. So halving the step may leave a short
@@ -154,111 +232,52 @@ air's temperature stays the same, and the statement's ledger lines total the who
 - A change cuts a step short, even if the film is the same. One at or after the end has no effect.
 - An explicit step has to suit the films at every time of the run, so a strong fan can have it
   refused, however late or briefly it runs.
+- Thousands of changes on a large plate delay an explicit run's start, or its refusal, since the step
+  is first checked against each of them.
 - Many changes can slow the implicit method, as "Choosing a step" explains.
-
-## Reading the results
-
-A limit that's crossed lists its overheated regions after the step that crossed it, and again when
-the most cells were over, if that's later. If those lists leave out a cell that was ever over, a last
-one, `Overheated at any time:`, has all the cells that ever were.
-
-- Every limit is a highest temperature.
-- Limits are checked at the centers of cells, so a surface can be hotter. With an edge held
-  at 105, a limit of 100 may be "never crossed".
-- `in LETTERS` means the cells drawn with those letters. A heater counts only if its own letter is
-  given, whatever it's made of.
-- A crossing's time is rounded to the third digit of its step's length, or to a second if that's
-  finer, but never out of that step. Shorten the step for a finer one.
-- Each held or cooled statement has its own lines in the ledger, such as `at the back face in H` or
-  `at the rim of o`. A line of zero is left out.
 
 ## What's proved, and what's tested
 
-The proofs are about calls that return. Those of the rules below start from a design that has been
-read, and stop at the values that the report is written from. They're numbered as in NOTES.md.
+The proofs start from a design that has been read, and stop at the numbers that the report is written
+from. They cover runs that finish. They're about the temperatures that a run works out, and not how
+close those are to a real part's, so a coarse step can still give a false "never crossed".
 
-They're about the temperatures that a run works out, and not how close those are to a real part's. A
-step that's too coarse can still give a false "never crossed".
+These things are proved. They're numbered like the rules in NOTES.md.
 
-Below, a *link* carries heat between two cells, and a *contact* between a cell's surface and the
-outside. Several rules rest on these, which are only tested:
+1. A run is refused exactly when it's explicit and its step is longer than some cell allows, at some
+   time before the end. The cell that's named is one that allows least.
+2. In an explicit step, the heat that a cell passes to a neighbor is the heat that the neighbor gets.
+   When the heat at an edge, a face or a rim is counted, it goes to that statement and no other.
+3. A cutout never has a temperature, gets a heater's power or passes heat.
+4. Each of a limit's cells that was over it, at the start or after a step, is in at least one of its
+   lists, and no other cell is. A list has each of its cells once, and each region is one whole piece.
+5. Each limit is checked at the start and after every step. The crossing that's reported is from the
+   first step that ended over the limit, and names a cell that got there soonest in that step. At none
+   of those times is one of the limit's cells hotter than its peak.
+6. No step goes past a heater's switch or a film's change. Each step counts a heater's energy by its
+   timetable, and an explicit step uses the films that are given for that time.
+7. No surface of a cell is under two statements, and only one that's held or cooled exchanges heat
+   with the outside.
+8. An implicit run has a warning exactly when it took a whole stretch in one step, and it's for the
+   longest such stretch.
 
-- The formulas for conductances and heat capacities, and turning a step's length into seconds.
-- The temperatures and the heat that an implicit step works out. That includes its using each link and
-  contact once, with that step's films.
+It's also proved that each held or cooled statement that's accepted covers a solid cell, and that no
+face or rim is accepted twice.
 
-1. **Steps that are too long.**
-   - Proved: a run is refused exactly when it's explicit and its step is longer than some solid cell
-     allows, with the films at some time before the end. The cell named is one that allows least. No run
-     takes a longer step than it was given, or an explicit one that's too long for the films that it
-     uses.
-   - Only tested: the formula for the longest step that a cell allows.
-2. **Heat and the ledger.**
-   - Proved: each pair of solid neighbors has exactly one link, whose conductance is positive, and no
-     other cells are linked. Each solid cell has one heat capacity, and one contact for each of its held
-     or cooled surfaces. Every explicit step crosses each link and contact once, takes from one
-     cell the same watts that it gives to the other, and warms each cell by its total, except
-     that a rise under 1e-150 degrees counts as none.
-   - Only tested: that the ledger balances.
-   - Proved: each contact belongs to the statement that covers its surface. Counting a step's energy
-     adds each contact's heat once, to that statement's added or lost total and to no other.
-   - Only tested: that each step is counted once, with the heat that its cells really exchanged, and
-     that those totals start at zero and are the ones printed.
-3. **Cutouts.**
-   - Proved: no cutout has a heat capacity, a link or a contact. After any number of
-     steps of either method, none has a temperature or any of a heater's power.
-4. **Overheated cells.**
-   - Proved: the regions list each overheated cell exactly once and no other cell. Two such cells
-     that share a side are in the same region, each region is in one piece, and none is empty. The
-     cells recorded as overheated are just those of the limit that were over it at the time given.
-   - Only tested: that "most widely" is the first time that the most cells were over.
-   - Proved: each of a limit's cells that was over it at time 0, or after any step, is in at least one
-     of the lists that are chosen for its report.
-   - Only tested: that the "at any time" list is left out when the others have every cell, and that
-     it repeats their cells when it's there.
-   - Proved: none of those lists has any other cell.
-5. **Crossings.**
-   - Proved: each limit is checked at time 0 and after every step, up to the end of the run. A
-     crossing is recorded exactly when one of its cells was over at one of those times, and is from
-     the first such step. Its cell ends that step over the limit, and no other such cell got there
-     sooner. Its moment is inside the step, before and after it's rounded for printing. No cell of
-     the limit is hotter than the peak at any of those times.
-     How far through the step a cell meets the limit is right within rounding, taking it to warm
-     steadily, if it warms by at least a billionth of a degree.
-   - Only tested: turning that into a time, how ties are settled, and that the peak was reached
-     when and where it says. It's also only tested that solid cells' temperatures stay finite, and one
-     that isn't a number would never count as over.
-6. **Heaters and films.**
-   - Proved: no step goes past a heater's switch. Each step adds to a heater's running total the
-     timetable's power times the step's length.
-   - Only tested: that the total starts at zero and is the one in the ledger, and that the heater's
-     cells get that power, in equal shares.
-   - Proved: no step goes past a film's change. In each step, each contact's conductance is worked out
-     from the film that its statement gives for every moment of that step. An explicit step uses those
-     conductances. Nothing else about the plate changes.
-7. **One condition for each surface.**
-   - Proved: at most one statement covers each side and face of a solid cell, and none covers a side
-     between two solid cells. A surface has exactly one contact if its statement is held or cooled, at
-     that statement's temperature, and otherwise has none.
-8. **The warning.**
-   - Proved: a stretch is chosen for the warning exactly when the run is implicit and took a whole
-     stretch in one step. The one that's chosen was such a step, none was longer, and none of the same
-     length was earlier.
-   - Only tested: the line that's printed for it.
+These things are only tested, though several of the proofs rest on them:
 
-Two things are proved of reading a design: each held or cooled edge, face or rim that's accepted
-covers a solid cell, and no two statements are accepted for the same face, face's letter or rim.
-Refusing a second statement for an edge is only tested.
+- The physical formulas are only tested. They give how much heat a cell holds and conducts, a step's
+  length in seconds, and the longest step that a cell allows.
+- So are the temperatures and the heat that an implicit step works out, and that no temperature
+  overflows or stops being a number. One that isn't a number would never count as over a limit.
+- So is the sharing of a heater's power among its cells.
+- So is the ledger as a whole: that it counts each step once, with the heat that really moved, and that
+  it balances. It balances to a billionth in short runs of small plates, over the whole range of sizes
+  and powers. Heat from outside can go missing if it warms a cell by under 1e-150 degrees in a step.
+- So are a crossing's exact time, how ties are settled, when and where a peak was reached, and which
+  lists of regions are shown.
+- So are the rest of reading a design, the probes, the heat maps and all that's printed.
 
-Also only tested: the rest of reading designs, such as finding a limit's cells and leaving out no
-statement or `then`. So are probes, heat maps and all that's printed. Temperatures are compared with
-textbook solutions, and scripts time long timetables and regular cycles on large plates.
-
-Random plates, with faces, rims, fans, limits and two heaters, are compared with an independent
-model on their refusals, warnings, crossings, peaks, regions, printed lists, probes, heat maps'
-temperatures and each line of the ledger.
-
-The ledger's entries are counted separately, and its last line shows what rounding has left over.
-That's tested to be under a billionth of the total, in short runs of small plates over the whole
-range of sizes and powers that's accepted. Heat from an edge, a face or a rim can go missing if it's
-too faint to warm a cell by 1e-150 degrees in a step (NOTES.md).
+The tests compare temperatures with textbook solutions, and the results for random plates with those
+of an independent model. The scripts in test/ run large plates, and time long timetables and regular
+cycles. To check everything, run `stet prove` and then `stet test --scripts`.
