@@ -33,7 +33,8 @@ pub fn read_plate(sheet: Sheet) -> Plate {
     start: 0.0,  // It's read below, since a mistake in a boundary is reported first.
   }
 
-  boundaries = in_ledger_order(read_boundaries(sheet, legend, bare))
+  edges_first = sheet.all(:edge) + sheet.all_of([:face, :rim])
+  boundaries = in_ledger_order(read_boundaries(edges_first, legend, bare))
   plate = Plate { ..bare, boundaries, start: celsius(start, start.only_word()) }
   refuse_idle(plate, plate.boundaries)
   plate
@@ -171,12 +172,12 @@ fn read_films(statement: Statement, first: Str, rest: [Text]) -> Films {
   films
 }
 
-// Reads the edges, and then the faces and rims. `bare` is the plate without any of them.
-fn read_boundaries(sheet: Sheet, legend: Legend, bare: Plate) -> List<Boundary> {
-  claim if succeeds { have_own_places(result) }
+// `bare` is the plate without any boundaries.
+fn read_boundaries(statements: [Statement], legend: Legend, bare: Plate) -> List<Boundary> {
+  claim if succeeds { result.size == statements.size and have_own_places(result) }
 
   var boundaries = List<Boundary>()
-  for statement in sheet.all(:edge) + sheet.all_of([:face, :rim]) {
+  for statement in statements {
     boundary = match statement.keyword {
       :edge => read_edge(statement)
       :face => read_face(statement, legend)
@@ -221,6 +222,8 @@ fn refuse_idle(plate: Plate, boundaries: [Boundary]) {
 
 // All four edges, which are insulated unless they're given, and then the faces and rims.
 fn in_ledger_order(take given: List<Boundary>) -> List<Boundary> {
+  claim result.size == 4 + (old given).count(boundary => boundary.places is not [:edge(_)])
+
   var ordered = Side.all.map(side => Boundary.of(:edge(side), :insulated, none))
   for boundary in take given {
     if boundary.places is [:edge(side)] {
